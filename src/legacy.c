@@ -1,0 +1,38 @@
+// Passes the calls of legacy.stet to the old programs.
+// files: legacy
+// cc: -Ilegacy legacy/revwrite.c
+#include "revfile.h"
+#include "stet.h"
+
+static const enum rev_category old_categories[] = {
+  [OldCategory_room] = REV_ROOM,
+  [OldCategory_meal] = REV_MEAL,
+  [OldCategory_spa] = REV_SPA,
+  [OldCategory_package] = REV_PACKAGE,
+};
+
+static long old_night(TimeDate date) { return date.year * 10000 + date.month * 100 + date.day; }
+
+// The types Hotel and Reference allow no zero byte, so both are safe to use as C strings.
+static Bytes legacy_write(Text hotel, TimeDate night, Rates rates, OldPostingList postings) {
+  struct rev_posting *old_postings = stet_allocate(postings.size * sizeof *old_postings);
+  for (size_t i = 0; i < postings.size; i++) {
+    OldPosting posting = postings.data[i];
+    old_postings[i] = (struct rev_posting){
+      .night = old_night(posting.night),
+      .reference = posting.reference.data,
+      .category = old_categories[posting.category],
+      .cents = posting.amount.units,
+      .is_cancellation = posting.is_cancellation,
+    };
+  }
+
+  int old_rates[REV_TAX_CATEGORIES] = {
+    [REV_ROOM] = rates.room.units,
+    [REV_MEAL] = rates.meal.units,
+    [REV_SPA] = rates.spa.units,
+  };
+  char *file = stet_allocate((postings.size + 2) * REV_LINE);
+  size_t size = rev_write(file, hotel.data, old_night(night), old_rates, old_postings, postings.size);
+  return (Bytes){(const uint8_t *)file, size};
+}
