@@ -43,4 +43,22 @@ size_t rev_write(char *out, const char *hotel, long night,
                  const int rates[REV_TAX_CATEGORIES],
                  const struct rev_posting *postings, size_t count);
 
+struct rev_sum {
+    long long gross, vat;
+};
+
+struct rev_totals {
+    long details;
+    struct rev_sum by_category[REV_TAX_CATEGORIES];
+};
+
+/* Reads one detail line of REV_LINE bytes. Returns NULL, or what's wrong. */
+const char *rev_read_detail(const char *line, enum rev_category *category,
+                            struct rev_sum *amounts);
+
+/* Totals a file, and checks it against its trailer. Returns NULL, or else
+ * what's wrong, with the number of the line in *line_number. */
+const char *rev_read(const char *file, size_t size, struct rev_totals *totals,
+                     long *line_number);
+
 #endif

@@ -1,6 +1,6 @@
 // Passes the calls of legacy.stet to the old programs.
 // files: legacy
-// cc: -Ilegacy legacy/revwrite.c
+// cc: -Ilegacy legacy/revwrite.c legacy/revread.c
 #include "revfile.h"
 #include "stet.h"
 
@@ -35,4 +35,27 @@ static Bytes legacy_write(Text hotel, TimeDate night, Rates rates, OldPostingLis
   char *file = stet_allocate((postings.size + 2) * REV_LINE);
   size_t size = rev_write(file, hotel.data, old_night(night), old_rates, old_postings, postings.size);
   return (Bytes){(const uint8_t *)file, size};
+}
+
+static Sum new_sum(struct rev_sum sum) { return (Sum){.gross = {sum.gross}, .vat = {sum.vat}}; }
+
+static StetOutcome legacy_read(Bytes file, StetOutcome ok(Totals result)) {
+  struct rev_totals totals;
+  long line;
+  const char *problem = rev_read((const char *)file.data, file.size, &totals, &line);
+  if (problem) return fail_with_Rejected((Rejected){.line = line, .reason = stet_string(problem)});
+  return ok((Totals){
+    .details = totals.details,
+    .room = new_sum(totals.by_category[REV_ROOM]),
+    .meal = new_sum(totals.by_category[REV_MEAL]),
+    .spa = new_sum(totals.by_category[REV_SPA]),
+  });
+}
+
+static StetOutcome legacy_read_detail(Bytes line, StetOutcome ok(Sum result)) {
+  enum rev_category category;
+  struct rev_sum amounts;
+  const char *problem = rev_read_detail((const char *)line.data, &category, &amounts);
+  if (problem) return fail_with_Rejected((Rejected){.line = 1, .reason = stet_string(problem)});
+  return ok(new_sum(amounts));
 }

@@ -1,6 +1,6 @@
 // The older C programs in legacy/. legacy.c answers the port.
 import time { Date }
-import ./terms { Amount, Hotel, Rates, Reference }
+import ./terms { Amount, Hotel, Rates, Reference, Sum }
 
 pub type OldCategory = room | meal | spa | package
 
@@ -13,8 +13,19 @@ pub data OldPosting {
   is_cancellation: Bool = false,
 }
 
+pub data Totals { details: Size, room: Sum, meal: Sum, spa: Sum }
+
+pub data Rejected { line: Size, reason: Text }
+
 pub port Legacy {
   // Returns a file with one detail line for each posting, in order.
   write(hotel: Hotel, night: Date, rates: Rates, postings: [OldPosting]) readonly -> List<u8>
     require postings.size <= 999_999
+
+  // Totals a file, and checks it against its trailer.
+  read(file: [u8]) readonly -> Totals fails Rejected
+
+  // Reads the amounts in one detail line, which includes its CR LF.
+  read_detail(line: [u8]) readonly -> Sum fails Rejected
+    require line.size == 45
 }

@@ -43,3 +43,37 @@ test "the old writer taxes a cancellation at tonight's rate" {
   canceled = OldPosting { ..posting(:meal, 113), night: january(2), is_cancellation: true }
   expect old_detail(canceled) == `D20270102F-1         MEAL1300001130}000130}`
 }
+
+fn three_details() -> Text {
+  old_file([posting(:room, 106), posting(:meal, -22.61), posting(:room, 53)])
+}
+
+test "the old reader totals each category" {
+  expect Legacy.read(three_details()) == Totals {
+    details: 3,
+    room: Sum { gross: 159, vat: 9 },
+    meal: Sum { gross: -22.61, vat: -2.60 },
+    spa: Sum {},
+  }
+
+  expect Legacy.read_detail(three_details()[90..135]) == Sum { gross: -22.61, vat: -2.60 }
+}
+
+test "the old reader says where and why a file is wrong" {
+  file = three_details()
+  (damaged, line, reason) = each(
+    ("", 1, "no header"),
+    (file.replace("MEAL", "WINE"), 3, "unknown category"),
+    (file.replace("226J", "2261"), 3, "bad amount"),
+    (file.replace("226J", "226A"), 5, "the trailer doesn't match the details"),
+    (file.replace("T000003", "T000002"), 5, "the trailer doesn't match the details"),
+    (file.replace("T000003", "T00000x"), 5, "bad trailer"),
+    (file + "\r\n", 5, "there's more after the trailer"),
+  )
+  expect Legacy.read(damaged) fails Rejected(rejected) and rejected == Rejected { line, reason }
+}
+
+test "the old reader rejects a file that's cut off anywhere" {
+  file = three_details()
+  for size in 0..file.size { expect Legacy.read(file[..size]) fails Rejected { .. } }
+}

@@ -25,3 +25,6 @@ pub table Category | code: Str {
 
 // One hotel's VAT rates on one night.
 pub data Rates { room: Rate, meal: Rate, spa: Rate }
+
+// Some revenue, and the VAT that's included in it.
+pub data Sum { gross: Euros = 0, vat: Euros = 0 }
