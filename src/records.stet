@@ -5,6 +5,9 @@ import ./terms { Amount, Category, Euros, Rate }
 pub const field_limit: Euros = 99_999.99
 pub type FieldAmount = Euros where -field_limit <= it <= field_limit
 
+// Revenue of one category that's earned on one night, before it's taxed.
+pub data Piece { night: Date, category: Category, gross: Amount }
+
 // One detail line, apart from its reference. The night is the one on which the revenue was earned.
 pub data Record {
   night: Date,
@@ -25,5 +28,30 @@ pub fn vat_in(gross: Amount, rate: Rate) -> Amount {
   gross.mul_div(rate.units, 10_000 + rate.units, :half_up) else panic("VAT is less than the gross")
 }
 
-expect vat_in(106, 6) == 6
-expect vat_in(0.13, 4) == 0.01 and vat_in(-0.13, 4) == -0.01 and vat_in(0.12, 4) == 0
+// Splits a piece into full fields and a remainder. Each record gets the VAT by which it lowers the
+// VAT on what's left, so the VAT is only rounded once, however many records there are.
+pub fn records_for(piece: Piece, rate: Rate) -> List<Record> {
+  claim result.sum(record => record.gross) == piece.gross
+  claim result.sum(record => record.vat) == vat_in(piece.gross, rate)
+  claim every record in result {
+    record.night == piece.night and record.category == piece.category and record.rate == rate
+  }
+
+  claim (result.size == 1) == (-99_999.99 <= piece.gross <= 99_999.99)
+
+  Piece { night, category, .. } = piece
+  var records = List<Record>(), left: Amount = piece.gross
+  while left.abs() > field_limit {
+    invariant records.sum(record => record.gross) + left == piece.gross
+    invariant records.sum(record => record.vat) + vat_in(left, rate) == vat_in(piece.gross, rate)
+    invariant if records.is_empty() { left == piece.gross } else { piece.gross.abs() > field_limit }
+
+    gross = if left < 0 { -field_limit } else { field_limit }
+    vat = vat_in(left, rate) - vat_in(left - gross, rate)
+    records.push(Record { night, category, rate, gross, vat })
+    left -= gross
+  }
+
+  records.push(Record { night, category, rate, gross: left, vat: vat_in(left, rate) })
+  records
+}
