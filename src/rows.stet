@@ -1,0 +1,27 @@
+// Reads the CSV files that the command is given.
+import csv
+
+// The message says what's wrong, and on which line.
+pub data BadInput { message: Text }
+
+// A row whose cells can all be read, but which makes no sense.
+pub data BadRow { reason: Text }
+
+pub fn each_row<T: csv.Csv + Owned>(text: Str, handle: fn(T) fails BadRow) {
+  var reader = csv.named_reader(text, ',') catch e { fail BadInput { message: "{e}" } }
+  for name in csv.column_names<T>() {
+    if not reader.names.has(name) { fail BadInput { message: "there's no column named {name}" } }
+  }
+
+  {
+    while reader.next() { handle(reader.decode<T>()) }
+  } catch e {
+    message = match e {
+      csv.ParseError(error) => "{error}"
+      csv.RecordError(error) => "{error}"
+      BadRow(row) => "{row.reason}, on line {reader.line}"
+    }
+
+    fail BadInput { message }
+  }
+}

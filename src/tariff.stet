@@ -1,0 +1,71 @@
+// The VAT rates and list prices that each hotel has on each night.
+import csv
+import time { Date }
+import ./packages { ListPrice }
+import ./rows { BadRow, each_row }
+import ./terms { Category, Hotel, Rate, Rates }
+
+// A hotel has no price for what it doesn't offer in packages.
+pub data Prices { room: ListPrice?, meal: ListPrice?, spa: ListPrice? }
+
+pub fn Prices.of(self, category: Category) -> ListPrice? {
+  match category {
+    :room => @room
+    :meal => @meal
+    :spa => @spa
+  }
+}
+
+data Period<T> { start: Date, value: T }
+
+// Values that hold for a hotel from one night until a later one replaces them.
+pub type Schedule<T> { periods: Map<Hotel, List<Period<T>>> = Map() }
+
+pub data Tariff { rates: Schedule<Rates>, prices: Schedule<Prices> }
+
+fn Schedule.add(edit self, hotel: Hotel, start: Date, take value: T) {
+  edit periods = @periods.get_or_insert(hotel, [])
+  if periods.any(period => period.start == start) {
+    fail BadRow { reason: "{hotel} already has a row from {start}" }
+  }
+
+  periods.push(Period { start, value })
+}
+
+pub fn Schedule.on<T: Copy>(self, hotel: Hotel, night: Date) -> T? {
+  in_force(try @periods.get(hotel), night)?.value
+}
+
+pub fn Schedule.hotels(self) -> List<Hotel> { @periods.keys().sorted() }
+
+fn in_force<T: Copy>(periods: [Period<T>], night: Date) -> Period<T>? {
+  periods.filter(period => period.start <= night).max_by(period => period.start)
+}
+
+data RateRow is csv.Csv { hotel: Hotel, since: Date, room: Rate, meal: Rate, spa: Rate }
+
+data PriceRow is csv.Csv {
+  hotel: Hotel,
+  since: Date,
+  room: ListPrice?,
+  meal: ListPrice?,
+  spa: ListPrice?,
+}
+
+pub fn read_rates(text: Str) -> Schedule<Rates> {
+  var rates = Schedule<Rates> {}
+  each_row<RateRow>(text, row => {
+    rates.add(row.hotel, row.since, Rates { room: row.room, meal: row.meal, spa: row.spa })
+  })
+
+  rates
+}
+
+pub fn read_prices(text: Str) -> Schedule<Prices> {
+  var prices = Schedule<Prices> {}
+  each_row<PriceRow>(text, row => {
+    prices.add(row.hotel, row.since, Prices { room: row.room, meal: row.meal, spa: row.spa })
+  })
+
+  prices
+}
