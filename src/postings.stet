@@ -1,0 +1,81 @@
+// What the front desks posted on one night.
+import csv
+import time { Date }
+import ./packages { Count, Nights, Package, PackagePrice, Rooms }
+import ./rows { BadRow, each_row }
+import ./terms { Amount, Category, Hotel, Reference }
+
+pub type Item = single(Category, Amount) | package(Package)
+
+pub fn Item.price(self) -> Amount {
+  match self {
+    :single(_, amount) => amount
+    :package(package) => package.price
+  }
+}
+
+pub type Action = sell(Item) | cancel
+
+// A cancellation has the reference of the sale that it cancels.
+pub data Posting { hotel: Hotel, reference: Reference, action: Action }
+
+type Kind = room | meal | spa | package | cancel
+
+data Row is csv.Csv {
+  night: Date,
+  hotel: Hotel,
+  reference: Reference,
+  kind: Kind,
+  amount: Amount?,
+  nights: Nights?,
+  rooms: Rooms?,
+  meals: Count?,
+  spa_visits: Count?,
+}
+
+pub fn read_postings(text: Str, night: Date) -> List<Posting> {
+  var postings = List<Posting>()
+  each_row<Row>(text, row => {
+    if row.night != night {
+      fail BadRow { reason: "the posting is for {row.night}, not {night}" }
+    }
+
+    postings.push(Posting { hotel: row.hotel, reference: row.reference, action: row.action() })
+  })
+
+  postings
+}
+
+fn Row.action(self) -> Action {
+  has_counts =
+    @nights is not none or @rooms is not none or @meals is not none or @spa_visits is not none
+  if has_counts and @kind is not :package {
+    fail BadRow { reason: "only a package has nights, rooms, meals or spa visits" }
+  }
+
+  match @kind {
+    :room => :sell(:single(:room, @required_amount()))
+    :meal => :sell(:single(:meal, @required_amount()))
+    :spa => :sell(:single(:spa, @required_amount()))
+    :package => :sell(:package(@package()))
+    :cancel if @amount is none => :cancel
+    :cancel => fail BadRow { reason: "a cancellation undoes the whole sale, so it takes no amount" }
+  }
+}
+
+fn Row.required_amount(self) -> Amount {
+  @amount else fail BadRow { reason: "the amount is missing" }
+}
+
+fn Row.package(self) -> Package {
+  price = PackagePrice.of(@required_amount())
+    else fail BadRow { reason: "a package's price can't be negative" }
+  nights = @nights else fail BadRow { reason: "a package needs its number of nights" }
+  Package {
+    price,
+    nights,
+    rooms: @rooms else 1,
+    meals: @meals else 0,
+    spa_visits: @spa_visits else 0,
+  }
+}

@@ -1,0 +1,55 @@
+import ./rows { BadInput }
+import ./samples { january }
+
+const header = "night,hotel,reference,kind,amount,nights,rooms,meals,spa_visits\n"
+
+// Reads one posting, of which `cells` is the kind and all that follows it.
+fn action_of(cells: Str) -> Action {
+  read_postings("{header}2027-01-08,LIS1,F-1,{cells}", january(8))[0].action
+}
+
+fn problem(cells: Str) -> Text {
+  _ = action_of(cells) catch BadInput(bad) { return bad.message.trim_suffix(", on line 2") }
+  "accepted"
+}
+
+test "each kind of posting is read" {
+  expect action_of("room,106,,,,") == :sell(:single(:room, 106))
+  expect action_of("meal,-22.61,,,,") == :sell(:single(:meal, -22.61))
+  expect action_of("spa,0,,,,") == :sell(:single(:spa, 0))
+  expect action_of("cancel,,,,,") == :cancel
+  expect action_of("package,500,3,2,6,1")
+    == :sell(:package(Package { price: 500, nights: 3, rooms: 2, meals: 6, spa_visits: 1 }))
+  expect action_of("package,500,3,,,")
+    == :sell(:package(Package { price: 500, nights: 3, rooms: 1, meals: 0, spa_visits: 0 }))
+}
+
+test "a night may have no postings" { expect read_postings(header, january(8)).is_empty() }
+
+test "another night's postings are refused" {
+  expect read_postings("{header}2027-01-09,LIS1,F-1,room,106,,,,", january(8)) fails BadInput {
+    message: "the posting is for 2027-01-09, not 2027-01-08, on line 2",
+  }
+}
+
+test "a posting that makes no sense is refused" {
+  expect problem("room,,,,,") == "the amount is missing"
+  expect problem("room,106,{each("2,,,", ",2,,", ",,2,", ",,,2")}")
+    == "only a package has nights, rooms, meals or spa visits"
+  expect problem("cancel,106,,,,") == "a cancellation undoes the whole sale, so it takes no amount"
+  expect problem("package,-1,3,,,") == "a package's price can't be negative"
+  expect problem("package,500,,,,") == "a package needs its number of nights"
+  expect problem("package,500,0,,,").starts_with("nights: ")
+  expect problem("package,500,3,0,,").starts_with("rooms: ")
+  expect problem("room,1.005,,,,").starts_with("amount: ")
+  expect problem("room,1000000000,,,,").starts_with("amount: ")
+  expect problem("wine,10,,,,").starts_with("kind: ")
+}
+
+test "a reference that its field can't hold is refused" {
+  reference = each("", "1234567890123", "F 1", "João")
+  expect read_postings(
+    "{header}2027-01-08,LIS1,{reference},room,106,,,,",
+    january(8),
+  ) fails BadInput(bad) and bad.message.starts_with("reference: ")
+}
