@@ -26,5 +26,13 @@ pub table Category | code: Str {
 // One hotel's VAT rates on one night.
 pub data Rates { room: Rate, meal: Rate, spa: Rate }
 
+pub fn Rates.of(self, category: Category) -> Rate {
+  match category {
+    :room => @room
+    :meal => @meal
+    :spa => @spa
+  }
+}
+
 // Some revenue, and the VAT that's included in it.
 pub data Sum { gross: Euros = 0, vat: Euros = 0 }

@@ -1,0 +1,43 @@
+import ./samples { january, mainland }
+import ./terms { Euros, Rate }
+
+// Rooms cost more from the 9th, and the spa isn't offered.
+fn prices_on(night: Date) -> Prices? {
+  Prices { room: if night < january(9) { 100 } else { 150 }, meal: 25, spa: none }
+}
+
+const weekend = Package { price: 280, nights: 2, rooms: 1, meals: 4, spa_visits: 0 }
+
+fn open(package: Package) -> Account { Account.open(january(8), :package(package), prices_on) }
+
+fn record(day: Int, category: Category, rate: Rate, gross: Euros, vat: Euros) -> Record {
+  Record { night: january(day), category, rate, gross, vat }
+}
+
+test "each night's pieces go out once, at that night's rates" {
+  var account = open(weekend)
+  expect account.export_due(january(8), mainland)
+    == [record(8, :room, 6, 80, 4.53), record(8, :meal, 13, 40, 4.60)]
+  expect account.export_due(january(8), mainland).is_empty()
+  expect account.export_due(january(9), Rates { ..mainland, room: 20 })
+    == [record(9, :room, 20, 120, 20), record(9, :meal, 13, 40, 4.60)]
+  expect account.pending.is_empty()
+}
+
+test "a cancellation in mid-stay reverses what went out, and drops the rest" {
+  var account = open(weekend)
+  _ = account.export_due(january(8), mainland)
+  expect account.cancel() == [record(8, :room, 6, -80, -4.53), record(8, :meal, 13, -40, -4.60)]
+  expect account.export_due(january(9), mainland).is_empty()
+  expect account.cancel() fails :already_canceled
+}
+
+test "a package needs a list price for all that it includes" {
+  expect open(Package { ..weekend, spa_visits: 1 }) fails Refusal(refusal)
+    and refusal == :no_list_price(:spa, january(8))
+}
+
+test "a stay can't run past the last date that a file can hold" {
+  last = Date.of(9999, 12, 31) else panic("that's a date")
+  expect Account.open(last, :package(weekend), prices_on) fails :past_last_date
+}
