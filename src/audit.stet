@@ -1,0 +1,112 @@
+// The night audit, which turns a night's postings and the stays in progress into its records.
+import time { Date }
+import ./accounts { Account }
+import ./nights { Entry, Night, Sheet }
+import ./postings { Posting }
+import ./tariff { Tariff }
+import ./terms { Hotel, Rates, Reference }
+
+pub data Refused { hotel: Hotel, reference: Reference, reason: Reason }
+
+pub type Reason = no_rates | already_sold(Date) | never_sold | account(accounts.Refusal)
+
+pub Refused is Shown {
+  fn text(self) -> Text {
+    reason: Text = match @reason {
+      :no_rates => "the hotel has no VAT rates for this night"
+      :already_sold(night) => "the reference was already used on {night}"
+      :never_sold => "there's no such sale to cancel"
+      :account(:already_canceled) => "the sale was already canceled"
+      :account(:no_list_price(category, night)) => "there's no {category.name} price for {night}"
+      :account(:past_last_date) => "the stay runs past the year 9999"
+    }
+
+    "{@hotel} {@reference}: {reason}"
+  }
+}
+
+// It keeps only the accounts that tonight needs, so its memory doesn't grow with the history.
+pub type Audit {
+  date: Date,
+  postings: List<Posting>,
+  mentioned: Set<(Hotel, Reference)>,
+  accounts: Map<(Hotel, Reference), Account> = Map(),
+}
+
+pub fn Audit.new(date: Date, take postings: List<Posting>) -> Audit {
+  mentioned = Set.of(postings.map(posting => (posting.hotel, posting.reference)))
+  Audit { date, postings, mentioned }
+}
+
+// Call this with every earlier night, oldest first.
+pub fn Audit.recall(edit self, earlier: Night) {
+  for sheet in earlier.sheets {
+    for entry in sheet.entries {
+      key = (sheet.hotel, entry.reference)
+      if @mentioned.has(key) or not entry.account.pending.is_empty() {
+        @accounts[key] = entry.account
+      } else {
+        _ = @accounts.swap_remove(key)
+      }
+    }
+  }
+}
+
+pub fn Audit.close(take self, tariff: Tariff) -> Night {
+  var sheets = Map<Hotel, Sheet>()
+  for hotel in tariff.rates.hotels() {
+    if tariff.rates.on(hotel, @date) is some(rates) { sheets[hotel] = Sheet { hotel, rates } }
+  }
+
+  // Postings come first, so that a stay that's canceled tonight doesn't export tonight's pieces.
+  for posting in @postings {
+    Posting { hotel, reference, .. } = posting
+    edit sheet = sheets.get(hotel) else fail Refused { hotel, reference, reason: :no_rates }
+    entry = post(edit @accounts, posting, @date, sheet.rates, tariff) catch e {
+      reason: Reason = match e {
+        Reason(reason) => reason
+        accounts.Refusal(refusal) => :account(refusal)
+      }
+
+      fail Refused { hotel, reference, reason }
+    }
+
+    sheet.entries.push(entry)
+  }
+
+  for key in @accounts.keys().sorted() {
+    (hotel, reference) = key
+    edit account = @accounts.get(key) else panic("the key is from this map")
+    if not account.pending.any(piece => piece.night <= @date) { continue }
+    edit sheet = sheets.get(hotel) else fail Refused { hotel, reference, reason: :no_rates }
+    records = account.export_due(@date, sheet.rates)
+    sheet.entries.push(Entry { reference, event: :later_night, account, records })
+  }
+
+  Night { date: @date, sheets: sheets.values() }
+}
+
+fn post(
+  edit known: Map<(Hotel, Reference), Account>,
+  posting: Posting,
+  date: Date,
+  rates: Rates,
+  tariff: Tariff,
+) -> Entry {
+  Posting { hotel, reference, action } = posting
+  key = (hotel, reference)
+  match action {
+    :sell(item) => {
+      if known.get(key) is some(earlier) { fail Reason.already_sold(earlier.sold_on) }
+      var account = Account.open(date, item, night => tariff.prices.on(hotel, night))
+      records = account.export_due(date, rates)
+      known[key] = account
+      Entry { reference, event: :sale, account, records }
+    }
+    :cancel => {
+      edit account = known.get(key) else fail Reason.never_sold
+      records = account.cancel()
+      Entry { reference, event: :cancellation, account, records }
+    }
+  }
+}

@@ -1,0 +1,80 @@
+import ./postings { read_postings }
+import ./samples { close_nights, january, postings_csv }
+import ./tariff { read_prices, read_rates }
+
+fn lines(night: Night) -> List<Text> {
+  night.sheets.flat_map(
+    sheet => sheet.entries.flat_map(
+      entry => entry.records.map(
+        record => "{sheet.hotel} {entry.reference} {record.night.day} {record.category.name} {record.gross} {record.vat}"
+      )
+    )
+  )
+}
+
+const stay = "LIS1,P-1,package,300,3,1,0,2"
+
+test "a package goes out night by night" {
+  expect close_nights([[stay], [], [], []]).map(lines) == [
+    ["LIS1 P-1 8 room 75.00 4.25", "LIS1 P-1 8 spa 37.50 7.01"],
+    ["LIS1 P-1 9 room 75.00 4.25", "LIS1 P-1 9 spa 37.50 7.01"],
+    ["LIS1 P-1 10 room 75.00 6.82"],
+    [],
+  ]
+}
+
+test "a cancellation after the rate has changed reverses the first VAT" {
+  nights = close_nights([["LIS1,F-1,room,106,,,,"], [], ["LIS1,F-1,cancel,,,,,"]])
+  expect lines(nights[2]) == ["LIS1 F-1 8 room -106.00 -6.00"]
+}
+
+test "a stay that's canceled tonight doesn't export tonight's pieces" {
+  nights = close_nights([[stay], ["LIS1,P-1,cancel,,,,,"], []])
+  expect lines(nights[1]) == ["LIS1 P-1 8 room -75.00 -4.25", "LIS1 P-1 8 spa -37.50 -7.01"]
+  expect lines(nights[2]).is_empty()
+}
+
+test "each hotel has its own references and rates, and a sheet even on a quiet night" {
+  nights = close_nights([["LIS1,F-1,room,106,,,,", "FNC1,F-1,room,104,,,,"], []])
+  expect lines(nights[0]) == ["FNC1 F-1 8 room 104.00 4.00", "LIS1 F-1 8 room 106.00 6.00"]
+  expect nights[1].sheets.map(sheet => sheet.hotel) == ["FNC1", "LIS1"]
+}
+
+fn refusal(nightly_rows: [List<Str>]) -> Text {
+  _ = close_nights(nightly_rows) catch Refused(refused) { return "{refused}" }
+  "accepted"
+}
+
+test "a posting that would export or reverse something twice is refused" {
+  cancel = "LIS1,P-1,cancel,,,,,"
+  reused = "LIS1 P-1: the reference was already used on 2027-01-08"
+  expect refusal([[stay, stay]]) == reused
+  expect refusal([[stay], [], [], [], [stay]]) == reused
+  expect refusal([[stay], [cancel], [stay]]) == reused
+  expect refusal([[stay], [cancel], [], [cancel]]) == "LIS1 P-1: the sale was already canceled"
+  expect refusal([[cancel, stay]]) == "LIS1 P-1: there's no such sale to cancel"
+}
+
+test "a posting without its rates or prices is refused" {
+  expect refusal([["OPO1,F-1,room,1,,,,"]]) == "OPO1 F-1: the hotel has no VAT rates for this night"
+  expect refusal([["FNC1,P-1,package,300,3,1,0,2"]])
+    == "FNC1 P-1: there's no spa price for 2027-01-08"
+}
+
+test "a stay in progress isn't dropped when its hotel's rates go missing" {
+  var audit = Audit(january(9), [])
+  audit.recall(close_nights([[stay]])[0])
+  empty = "hotel,since,room,meal,spa"
+  expect audit.close(Tariff {
+    rates: read_rates(empty),
+    prices: read_prices(empty),
+  }) fails Refused { reason: :no_rates, .. }
+}
+
+test "a night knows which postings it was made from" {
+  rows: List<Str> = ["LIS1,F-1,room,106,,,,", "FNC1,F-1,spa,61,,,,", "LIS1,F-1,cancel,,,,,"]
+  night = close_nights([[stay], rows])[1]
+  expect night.was_made_from(read_postings(postings_csv(9, rows), january(9)))
+  changed = each(postings_csv(9, rows[..2]), postings_csv(9, rows).replace("106", "107"))
+  expect not night.was_made_from(read_postings(changed, january(9)))
+}

@@ -1,0 +1,34 @@
+// All that was decided on one night. Its files and its reconciliation are made from this alone.
+import time { Date }
+import ./accounts { Account }
+import ./postings { Posting }
+import ./records { Record }
+import ./terms { Hotel, Rates, Reference }
+
+pub type Event = sale | cancellation | later_night
+
+// `account` is as the event left it, and `records` are what the event put in the file.
+pub data Entry { reference: Reference, event: Event, account: Account, records: List<Record> }
+
+// One hotel's night. It has an entry for each posting, in order, and then the later nights of
+// packages that were sold before.
+pub data Sheet { hotel: Hotel, rates: Rates, entries: List<Entry> = [] }
+
+// The sheets are in order of hotel.
+pub data Night { date: Date, sheets: List<Sheet> }
+
+pub fn Night.was_made_from(self, postings: [Posting]) -> Bool {
+  @sheets.flat_map(sheet => sheet.postings()) == postings.sorted_by(posting => posting.hotel)
+}
+
+fn Sheet.postings(self) -> List<Posting> {
+  @entries.filter_map(entry => match entry.event {
+    :sale => Posting {
+      hotel: @hotel,
+      reference: entry.reference,
+      action: :sell(entry.account.item),
+    }
+    :cancellation => Posting { hotel: @hotel, reference: entry.reference, action: :cancel }
+    :later_night => none
+  })
+}
