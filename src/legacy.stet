@@ -1,6 +1,6 @@
 // The older C programs in legacy/. legacy.c answers the port.
 import time { Date }
-import ./terms { Amount, Hotel, Rates, Reference, Sum }
+import ./terms { Amount, Category, Hotel, Rates, Reference, Sum }
 
 pub type OldCategory = room | meal | spa | package
 
@@ -14,6 +14,16 @@ pub data OldPosting {
 }
 
 pub data Totals { details: Size, room: Sum, meal: Sum, spa: Sum }
+
+pub fn Totals.of(self, category: Category) -> Sum {
+  match category {
+    :room => @room
+    :meal => @meal
+    :spa => @spa
+  }
+}
+
+pub fn Totals.overall(self) -> Sum { @room.plus(@meal).plus(@spa) }
 
 pub data Rejected { line: Size, reason: Text }
 

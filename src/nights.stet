@@ -3,6 +3,7 @@ import time { Date }
 import ./accounts { Account }
 import ./postings { Posting }
 import ./records { Record }
+import ./revenue_file { Writer }
 import ./terms { Hotel, Rates, Reference }
 
 pub type Event = sale | cancellation | later_night
@@ -31,4 +32,13 @@ fn Sheet.postings(self) -> List<Posting> {
     :cancellation => Posting { hotel: @hotel, reference: entry.reference, action: :cancel }
     :later_night => none
   })
+}
+
+pub fn Sheet.file(self, date: Date) -> Text {
+  var writer = Writer(@hotel, date)
+  for entry in @entries {
+    for record in entry.records { writer.add(entry.reference, record) }
+  }
+
+  writer.finish()
 }

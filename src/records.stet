@@ -1,6 +1,6 @@
 // Turns revenue into the records that a nightly file can hold.
 import time { Date }
-import ./terms { Amount, Category, Euros, Rate }
+import ./terms { Amount, Category, Euros, Rate, Sum }
 
 pub const field_limit: Euros = 99_999.99
 pub type FieldAmount = Euros where -field_limit <= it <= field_limit
@@ -16,6 +16,10 @@ pub data Record {
   gross: FieldAmount,
   vat: FieldAmount,
 } where 0 <= vat <= gross or gross <= vat <= 0
+
+pub fn total(records: [Record]) -> Sum {
+  Sum { gross: records.sum(record => record.gross), vat: records.sum(record => record.vat) }
+}
 
 // The VAT that's included in a gross amount.
 pub fn vat_in(gross: Amount, rate: Rate) -> Amount {

@@ -36,3 +36,11 @@ pub fn Rates.of(self, category: Category) -> Rate {
 
 // Some revenue, and the VAT that's included in it.
 pub data Sum { gross: Euros = 0, vat: Euros = 0 }
+
+pub fn Sum.plus(self, other: Sum) -> Sum {
+  Sum { gross: @gross + other.gross, vat: @vat + other.vat }
+}
+
+pub fn Sum.minus(self, other: Sum) -> Sum {
+  Sum { gross: @gross - other.gross, vat: @vat - other.vat }
+}

@@ -1,0 +1,115 @@
+// Checks a nightly file with the old reader, and compares it with what the old writer writes.
+import time { Date }
+import ./differences { causes, old_posting }
+import ./legacy { Legacy, Totals }
+import ./nights { Entry, Sheet }
+import ./records { total }
+import ./revenue_file { detail, line_size }
+import ./terms { Category, Hotel, Reference, Sum }
+
+// `change` is the new amounts less the old writer's.
+pub data Difference { reference: Reference, change: Sum, explanations: List<Text> }
+
+// The totals are the old reader's, for the new file and for the old writer's.
+pub data Reconciliation {
+  hotel: Hotel,
+  date: Date,
+  totals: Totals,
+  old_totals: Totals,
+  unchanged_postings: Size,
+  differences: List<Difference>,
+}
+
+pub type Mismatch =
+  | rejected(legacy.Rejected)
+  | wrong_count(found: Size, expected: Size)
+  | wrong_total(Category, found: Sum, expected: Sum)
+  | changed_line(Size)
+  | unexplained(Reference)
+  | unexplained_total
+
+pub Mismatch is Shown {
+  fn text(self) -> Text {
+    match self {
+      :rejected(rejected) => "the old reader rejects line {rejected.line}: {rejected.reason}"
+      :wrong_count(found, expected) => "the old reader finds {found} records, not {expected}"
+      :wrong_total(category, found, expected) =>
+        "the old reader's {category.name} total is {found.gross} with VAT of {found.vat}, "
+          + "not {expected.gross} with VAT of {expected.vat}"
+      :changed_line(number) => "line {number} isn't as it was exported"
+      :unexplained(reference) =>
+        "nothing explains why {reference} differs from the old writer's line"
+      :unexplained_total => "the differences don't add up to the change from the old writer's total"
+    }
+  }
+}
+
+pub fn reconcile(sheet: Sheet, date: Date, file: [u8]) -> Reconciliation {
+  totals = checked_totals(sheet, file)
+  old_file = Legacy.write(sheet.hotel, date, sheet.rates, sheet.entries.filter_map(old_posting))
+  old_totals = Legacy.read(old_file) catch e {
+    panic("the old reader rejects the old writer: {e.reason}")
+  }
+
+  if lines_at(file, 0, 1) != lines_at(old_file, 0, 1) { fail Mismatch.changed_line(1) }
+
+  var at = 1, old_at = 1
+  var differences = List<Difference>(), unchanged_postings = 0, explained = Sum {}
+  for entry in sheet.entries {
+    old_count = if entry.event is :later_night { 0 } else { 1 }
+    lines = lines_at(file, at, entry.records.size)
+    old_line = lines_at(old_file, old_at, old_count)
+    check_unchanged(entry, lines, at)
+    at += entry.records.size
+    old_at += old_count
+    if lines == old_line {
+      unchanged_postings += 1
+      continue
+    }
+
+    old_sum = amounts_in(old_line)
+    explanations = causes(entry, sheet.rates).map(cause => cause.explain(entry, old_sum))
+    if explanations.is_empty() { fail Mismatch.unexplained(entry.reference) }
+    change = total(entry.records).minus(old_sum)
+    explained = explained.plus(change)
+    differences.push(Difference { reference: entry.reference, change, explanations })
+  }
+
+  if old_totals.overall().plus(explained) != totals.overall() { fail Mismatch.unexplained_total }
+  Reconciliation { hotel: sheet.hotel, date, totals, old_totals, unchanged_postings, differences }
+}
+
+// The old reader's totals for a file, provided that they're the sheet's.
+fn checked_totals(sheet: Sheet, file: [u8]) -> Totals {
+  totals = Legacy.read(file) catch e { fail Mismatch.rejected(e) }
+  records = sheet.entries.flat_map(entry => entry.records)
+  if totals.details != records.size { fail Mismatch.wrong_count(totals.details, records.size) }
+  for category in Category.all {
+    expected = total(records.filter(record => record.category == category))
+    if totals.of(category) != expected {
+      fail Mismatch.wrong_total(category, totals.of(category), expected)
+    }
+  }
+
+  totals
+}
+
+// Totals can't show that a saved file's references, nights or rates were edited.
+fn check_unchanged(entry: Entry, lines: [u8], first: Size) {
+  for i, record in entry.records {
+    if lines_at(lines, i, 1) != detail(entry.reference, record).bytes {
+      fail Mismatch.changed_line(first + i + 1)
+    }
+  }
+}
+
+fn lines_at(file: [u8], first: Size, count: Size) -> [u8] {
+  file[first * line_size..(first + count) * line_size]
+}
+
+fn amounts_in(old_line: [u8]) -> Sum {
+  if old_line.is_empty() { return Sum {} }
+  Legacy.read_detail(old_line) catch e {
+    panic("the old reader rejects the old writer: {e.reason}")
+  }
+}

@@ -1,0 +1,87 @@
+import ./nights { Night }
+import ./samples { close_nights, january }
+import ./terms { Euros }
+
+// Reconciles LIS1 on the last of these nights.
+fn reconciled(nightly_rows: [List<Str>]) -> Reconciliation {
+  night = close_nights(nightly_rows)[nightly_rows.size - 1]
+  reconcile(night.sheets[1], night.date, night.sheets[1].file(night.date))
+}
+
+fn only_difference(nightly_rows: [List<Str>]) -> (Euros, Euros, Text) {
+  [difference] = reconciled(nightly_rows).differences else panic("expected one difference")
+  (difference.change.gross, difference.change.vat, difference.explanations.join("\n"))
+}
+
+const charge = "LIS1,F-1,room,106,,,,"
+const cancel = "LIS1,F-1,cancel,,,,,"
+const stay = "LIS1,F-1,package,300,3,1,0,2"
+
+test "ordinary charges, refunds and cancellations have no differences" {
+  result = reconciled([[charge], ["LIS1,F-2,meal,-0.01,,,,", "LIS1,F-3,spa,99999.99,,,,", cancel]])
+  expect result.unchanged_postings == 3 and result.differences.is_empty()
+  expect result.totals == result.old_totals
+}
+
+test "each night of a package is explained" {
+  expect only_difference([[stay]])
+    == (
+      -187.50,
+      -5.72,
+      "A package of 300.00 has room 75.00, spa 37.50 tonight, and 187.50 on later nights. "
+        + "The old writer books it all tonight as a room.",
+    )
+  expect only_difference([[stay], [], []])
+    == (
+      75,
+      6.82,
+      "A package of 300.00 has room 75.00 tonight, and 0.00 on later nights. "
+        + "The old writer booked it all on 2027-01-08.",
+    )
+}
+
+test "a canceled package is explained" {
+  expect only_difference([[stay], [cancel]])
+    == (
+      187.50,
+      5.72,
+      "A canceled package of 300.00 reverses what was exported: room -75.00, spa -37.50. "
+        + "The old writer reverses the whole price as a room.",
+    )
+}
+
+test "an amount that's too large, and a change of rate, are explained" {
+  large = "LIS1,F-1,room,106000,,,,"
+  too_large = "106000.00 is too large for one field. The old writer keeps only 6000.00."
+  rate_changed = "The room VAT is reversed at 6.00%, as first exported. Tonight's rate is 10.00%, "
+    + "and the old writer uses only tonight's rates."
+  expect only_difference([[large]]) == (100_000, 0, too_large)
+  expect only_difference([[charge], [], [cancel]]) == (0, 3.64, rate_changed)
+  expect only_difference([[large], [], [cancel]])
+    == (-100_000, 3636.36, "{too_large}\n{rate_changed}")
+}
+
+fn mismatch(sheet: Sheet, file: Str) -> Text {
+  _ = reconcile(sheet, january(8), file) catch e { return "{e}" }
+  "reconciled"
+}
+
+test "a file that isn't the sheet's doesn't reconcile" {
+  sheet = close_nights([[charge]])[0].sheets[1]
+  file = sheet.file(january(8))
+  expect mismatch(sheet, file[..100])
+    == "the old reader rejects line 3: the file ends before its trailer"
+  expect mismatch(sheet, Sheet { ..sheet, entries: [] }.file(january(8)))
+    == "the old reader finds 0 records, not 1"
+  expect mismatch(sheet, file.replace("ROOM", "MEAL"))
+    == "the old reader's room total is 0.00 with VAT of 0.00, not 106.00 with VAT of 6.00"
+  expect mismatch(sheet, file.replace("LIS1", "LIS2")) == "line 1 isn't as it was exported"
+  expect mismatch(sheet, file.replace("F-1", "F-2")) == "line 2 isn't as it was exported"
+}
+
+test "an ordinary charge that differs from the old writer's doesn't reconcile" {
+  var sheet = copy close_nights([[charge]])[0].sheets[1]
+  sheet.entries[0].records[0].vat = 6.01
+  expect mismatch(sheet, sheet.file(january(8)))
+    == "nothing explains why F-1 differs from the old writer's line"
+}
