@@ -1,4 +1,5 @@
 // An account follows one sale from the night it's posted until it's all exported, or canceled.
+import bytes { Bytes }
 import time { Date }
 import ./packages { Package, Part }
 import ./postings { Item }
@@ -19,6 +20,8 @@ pub type Account {
     or @exported.sum(record => record.gross) + @pending.sum(piece => piece.gross) == @item.price()
   // Nothing more is exported for a sale that was canceled.
   claim if @is_canceled { @pending.is_empty() }
+
+pub Account is Bytes
 
 pub type Refusal = no_list_price(Category, Date) | past_last_date | already_canceled
 

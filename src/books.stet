@@ -1,0 +1,124 @@
+// The folder that holds the nightly files, and the journal of what went into them:
+//
+//     2027-01-08/LIS1.rev            one hotel's file for one night
+//     journal/2027-01-08             that night's entries, which never change
+//     journal/2027-01-09.unfinished  a night that's decided, but whose files may not all be written
+//
+// A night is in the journal before any of its files exists, so no record can go out and then be
+// forgotten or worked out differently.
+import bytes { Bytes }
+import crc
+import io
+import time { Date }
+import ./batch { Batch }
+import ./nights { Night }
+import ./terms { Hotel }
+
+// It holds the folder's lock. `dates` are the journal's nights, oldest first, with no gaps.
+pub type Books { folder: Path, lock: io.Lock, dates: List<Date>, unfinished: Date? }
+
+pub type Problem =
+  | missing_page(Date)
+  | damaged_page(Date)
+  | unfinished(Date)
+  | out_of_turn(latest: Date)
+
+pub Problem is Shown {
+  fn text(self) -> Text {
+    match self {
+      :missing_page(date) => "the journal has lost {date}, so restore it from a backup"
+      :damaged_page(date) => "the journal for {date} is damaged, so restore it from a backup"
+      :unfinished(date) => "the export of {date} didn't finish, so run it again"
+      :out_of_turn(latest) => "nights go out one after another, and the latest is {latest}"
+    }
+  }
+}
+
+// `first_date` shows whether the journal's earliest pages have been lost.
+data Page { first_date: Date, night: Night }
+Page is Bytes { is_saved = true }
+
+const unfinished_suffix = ".unfinished"
+
+pub fn Books.open(folder: Path) -> Books {
+  lock = io.lock("{folder}/")
+  names = io.list_names("{folder}/journal") catch io.Error { reason: :missing, .. } { [] }
+  dates = names.filter_map(name => Date.parse(name.trim_suffix(unfinished_suffix)))
+  for i in 1..dates.size {
+    if dates[i - 1].plus_days(1) is some(next) and next != dates[i] {
+      fail Problem.missing_page(next)
+    }
+  }
+
+  for name in io.list_names(folder) {
+    if Date.parse(name) is some(date) and not dates.has(date) { fail Problem.missing_page(date) }
+  }
+
+  unfinished =
+    names.filter_map(name => Date.parse(try name.strip_suffix(unfinished_suffix))).first()
+  Books { folder, lock, dates, unfinished }
+}
+
+pub fn Books.has(self, date: Date) -> Bool { @dates.has(date) }
+
+pub fn Books.night(self, date: Date) -> Night {
+  require @has(date)
+
+  saved = io.read(@page_path(date, is_finished: @unfinished != date))
+  page = decode_page(saved) else fail Problem.damaged_page(date)
+  if page.night.date != date { fail Problem.damaged_page(date) }
+  if page.first_date != @dates[0] { fail Problem.missing_page(page.first_date) }
+  take page.night
+}
+
+// The nights that `date` follows on from. It fails unless that date is the next to go out.
+pub fn Books.dates_before(self, date: Date) -> [Date] {
+  if @unfinished is some(earlier) { fail Problem.unfinished(earlier) }
+  if @dates.last() is some(latest) and latest.plus_days(1) != date {
+    fail Problem.out_of_turn(latest)
+  }
+
+  @dates
+}
+
+// Enters the night in the journal, unless it's already there, and writes its files.
+pub fn Books.export(take self, batch: Batch) {
+  date = batch.night.date
+  is_new = not @has(date)
+  unfinished_path = @page_path(date, is_finished: false)
+  io.make_folders("{@folder}/journal")
+  if is_new {
+    page = Page { first_date: @dates.first() else date, night: batch.night }
+    io.save(unfinished_path, encode_page(page))
+  } else {
+    io.sync("{@folder}/journal")  // An earlier run may have been killed before it did this.
+  }
+
+  io.make_folders("{@folder}/{date}")
+  for file in batch.files { io.save(@file_path(date, file.hotel), file.contents) }
+  if is_new or @unfinished == date {
+    io.rename(unfinished_path, @page_path(date, is_finished: true))
+  }
+}
+
+fn Books.file_path(self, date: Date, hotel: Hotel) -> Path { "{@folder}/{date}/{hotel}.rev" }
+
+fn Books.page_path(self, date: Date, is_finished: Bool) -> Path {
+  if is_finished {
+    "{@folder}/journal/{date}"
+  } else {
+    "{@folder}/journal/{date}{unfinished_suffix}"
+  }
+}
+
+// A checksum comes first, since a damaged amount would otherwise be reversed as if it had gone out.
+fn encode_page(page: Page) -> List<u8> {
+  body = bytes.encode(page)
+  concat([crc.crc32(0, body).be_bytes(), body])
+}
+
+fn decode_page(saved: [u8]) -> Page? {
+  checksum = try saved.be32(0)
+  if checksum != crc.crc32(0, saved[4..]) { return none }
+  bytes.try_decode<Page>(saved[4..])
+}
