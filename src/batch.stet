@@ -1,5 +1,6 @@
 // A night's files, ready to go out.
-import ./nights { Night }
+import time { Date }
+import ./nights { Night, Sheet }
 import ./reconciliation { reconcile }
 import ./report { report }
 import ./terms { Hotel }
@@ -23,13 +24,15 @@ pub fn Batch.new(take night: Night) -> Batch {
       fail Unreconciled { hotel, reason: "a file can't hold more than 999,999 records" }
     }
 
-    reconciliation = reconcile(sheet, night.date, contents) catch e {
-      fail Unreconciled { hotel, reason: "{e}" }
-    }
-
+    reports.push(report_on(sheet, night.date, contents))
     files.push(HotelFile { hotel, contents })
-    reports.push(report(reconciliation))
   }
 
   Batch { night, files, report: reports.join("\n") }
+}
+
+pub fn report_on(sheet: Sheet, date: Date, file: [u8]) -> Text {
+  report(reconcile(sheet, date, file)) catch e {
+    fail Unreconciled { hotel: sheet.hotel, reason: "{e}" }
+  }
 }

@@ -61,10 +61,14 @@ pub fn Books.open(folder: Path) -> Books {
 
 pub fn Books.has(self, date: Date) -> Bool { @dates.has(date) }
 
+pub fn Books.is_finished(self, date: Date) -> Bool { @has(date) and @unfinished != date }
+
+pub fn Books.file(self, date: Date, hotel: Hotel) -> List<u8> { io.read(@file_path(date, hotel)) }
+
 pub fn Books.night(self, date: Date) -> Night {
   require @has(date)
 
-  saved = io.read(@page_path(date, is_finished: @unfinished != date))
+  saved = io.read(@page_path(date, @is_finished(date)))
   page = decode_page(saved) else fail Problem.damaged_page(date)
   if page.night.date != date { fail Problem.damaged_page(date) }
   if page.first_date != @dates[0] { fail Problem.missing_page(page.first_date) }
@@ -96,7 +100,7 @@ pub fn Books.export(take self, batch: Batch) {
 
   io.make_folders("{@folder}/{date}")
   for file in batch.files { io.save(@file_path(date, file.hotel), file.contents) }
-  if is_new or @unfinished == date {
+  if not @is_finished(date) {
     io.rename(unfinished_path, @page_path(date, is_finished: true))
   }
 }

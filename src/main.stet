@@ -14,13 +14,18 @@ import ./tariff { Tariff, read_prices, read_rates }
 data Options { command: Command }
 
 type Command =
-  | export(night: Date, Export)  // write the night's files, and print their reconciliation
+  | export(night: Date, Export)        // write the night's files, and print their reconciliation
+  | reconcile(night: Date, Reconcile)  // check a night's files as they are now, and print the same
 
 data Export {
   books: cli.File,     // the folder for the nightly files and their journal
   postings: cli.File,  // the night's charges, packages and cancellations
   rates: cli.File,     // each hotel's VAT rates
   prices: cli.File,    // each hotel's list prices, by which packages are divided
+}
+
+data Reconcile {
+  books: cli.File,  // the folder that the night was exported to
 }
 
 Options is cli.Cli { command as "COMMAND" }
@@ -31,6 +36,8 @@ Export is cli.Cli {
   rates as "--rates CSV"
   prices as "--prices CSV"
 }
+
+Reconcile is cli.Cli { books as "--books FOLDER" }
 
 data Refusal { message: Text }
 
@@ -79,6 +86,14 @@ fn new_night(books: Books, date: Date, take postings: List<Posting>, tariff: Tar
   night
 }
 
+fn reconcile(date: Date, options: Reconcile) -> Text {
+  books = Books.open(options.books.path())
+  if not books.is_finished(date) { fail Refusal { message: "{date} hasn't been exported" } }
+  books.night(date).sheets
+    .map(sheet => batch.report_on(sheet, date, books.file(date, sheet.hotel)))
+    .join("\n")
+}
+
 fn read_table<T: Owned>(file: cli.File, read: fn(Str) -> T fails rows.BadInput) -> T {
   text = io.read_text(file.path())
   read(text) catch e { fail Refusal { message: "{file.text()}: {e.message}" } }
@@ -87,6 +102,7 @@ fn read_table<T: Owned>(file: cli.File, read: fn(Str) -> T fails rows.BadInput) 
 fn run(command: Command) {
   report = match command {
     :export(date, options) => export(date, options)
+    :reconcile(date, options) => reconcile(date, options)
   }
 
   io.write_stdout(report)

@@ -128,3 +128,33 @@ test "a wrong option or a missing file exits with 2" with scenarios {
       == CommandResult { exit_code: 2, stderr: "revenue: prices: no such file or folder\n" }
   })
 }
+
+fn reconcile_command(day: Int) -> Text { "reconcile {january(day)} --books books" }
+
+test "reconcile prints the export's report again, until a file is changed" with scenarios {
+  with_tool(() => {
+    exported = try_export(8, [charge, stay])
+    export_night(9, [cancel_stay])
+    expect run_command(reconcile_command(8)) == exported
+    expect run_command(reconcile_command(10)) == refused("2027-01-10 hasn't been exported")
+
+    path = "books/2027-01-08/LIS1.rev"
+    write_file(path, (read_file(path) else panic("it was exported")).replace("226A", "226J"))
+    expect run_command(reconcile_command(8))
+      == refused("LIS1: the old reader rejects line 5: the trailer doesn't match the details")
+  })
+}
+
+test "a file with any byte changed doesn't reconcile" (position: u16, flip: u8) with scenarios {
+  with_tool(() => {
+    export_night(8, [charge, stay])
+    damage("books/2027-01-08/LIS1.rev", position, flip)
+    expect run_command(reconcile_command(8)).exit_code == if flip == 0 { 0 } else { 1 }
+  })
+}
+
+fn damage(path: Str, position: u16, flip: u8) {
+  var contents = read_file_bytes(path) else panic("there's no such file")
+  contents[Int(position) % contents.size] ^= flip
+  write_file(path, contents)
+}

@@ -2,9 +2,9 @@
 import time { Date }
 import ./differences { causes, old_posting }
 import ./legacy { Legacy, Totals }
-import ./nights { Entry, Sheet }
+import ./nights { Sheet }
 import ./records { total }
-import ./revenue_file { detail, line_size }
+import ./revenue_file { line_size }
 import ./terms { Category, Hotel, Reference, Sum }
 
 // `change` is the new amounts less the old writer's.
@@ -25,6 +25,7 @@ pub type Mismatch =
   | wrong_count(found: Size, expected: Size)
   | wrong_total(Category, found: Sum, expected: Sum)
   | changed_line(Size)
+  | other_header
   | unexplained(Reference)
   | unexplained_total
 
@@ -37,6 +38,7 @@ pub Mismatch is Shown {
         "the old reader's {category.name} total is {found.gross} with VAT of {found.vat}, "
           + "not {expected.gross} with VAT of {expected.vat}"
       :changed_line(number) => "line {number} isn't as it was exported"
+      :other_header => "the header isn't the old writer's"
       :unexplained(reference) =>
         "nothing explains why {reference} differs from the old writer's line"
       :unexplained_total => "the differences don't add up to the change from the old writer's total"
@@ -46,12 +48,13 @@ pub Mismatch is Shown {
 
 pub fn reconcile(sheet: Sheet, date: Date, file: [u8]) -> Reconciliation {
   totals = checked_totals(sheet, file)
+  check_unchanged(sheet, date, file)
   old_file = Legacy.write(sheet.hotel, date, sheet.rates, sheet.entries.filter_map(old_posting))
   old_totals = Legacy.read(old_file) catch e {
     panic("the old reader rejects the old writer: {e.reason}")
   }
 
-  if lines_at(file, 0, 1) != lines_at(old_file, 0, 1) { fail Mismatch.changed_line(1) }
+  if lines_at(file, 0, 1) != lines_at(old_file, 0, 1) { fail Mismatch.other_header }
 
   var at = 1, old_at = 1
   var differences = List<Difference>(), unchanged_postings = 0, explained = Sum {}
@@ -59,7 +62,6 @@ pub fn reconcile(sheet: Sheet, date: Date, file: [u8]) -> Reconciliation {
     old_count = if entry.event is :later_night { 0 } else { 1 }
     lines = lines_at(file, at, entry.records.size)
     old_line = lines_at(old_file, old_at, old_count)
-    check_unchanged(entry, lines, at)
     at += entry.records.size
     old_at += old_count
     if lines == old_line {
@@ -94,12 +96,11 @@ fn checked_totals(sheet: Sheet, file: [u8]) -> Totals {
   totals
 }
 
-// Totals can't show that a saved file's references, nights or rates were edited.
-fn check_unchanged(entry: Entry, lines: [u8], first: Size) {
-  for i, record in entry.records {
-    if lines_at(lines, i, 1) != detail(entry.reference, record).bytes {
-      fail Mismatch.changed_line(first + i + 1)
-    }
+// Totals can't show that a saved file's references, nights, rates or padding were edited.
+fn check_unchanged(sheet: Sheet, date: Date, file: [u8]) {
+  exported = sheet.file(date) catch _ { panic("the old reader has counted these records") }
+  for i in 0..exported.size / line_size {
+    if lines_at(file, i, 1) != lines_at(exported, i, 1) { fail Mismatch.changed_line(i + 1) }
   }
 }
 

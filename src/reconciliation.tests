@@ -77,6 +77,7 @@ test "a file that isn't the sheet's doesn't reconcile" {
     == "the old reader's room total is 0.00 with VAT of 0.00, not 106.00 with VAT of 6.00"
   expect mismatch(sheet, file.replace("LIS1", "LIS2")) == "line 1 isn't as it was exported"
   expect mismatch(sheet, file.replace("F-1", "F-2")) == "line 2 isn't as it was exported"
+  expect mismatch(sheet, file[..file.size - 3] + "!\r\n") == "line 3 isn't as it was exported"
 }
 
 test "an ordinary charge that differs from the old writer's doesn't reconcile" {

@@ -29,7 +29,7 @@ pub fn Writer.finish(take self) -> Text {
   take @text + trailer
 }
 
-pub fn detail(reference: Reference, record: Record) -> Text {
+fn detail(reference: Reference, record: Record) -> Text {
   // The old writer gives both amounts the gross's sign, so a refund with no VAT has a negative
   // zero.
   is_negative = record.gross < 0
