@@ -1,6 +1,7 @@
 // These tests run the real main on a simulated machine.
 import server/scenarios {
-  CommandResult, read_file, read_file_bytes, remove_file, run_command, write_file,
+  CommandResult, check_all_or_nothing, check_concurrent, read_file, read_file_bytes, remove_file,
+  run_command, write_file,
 }
 import ./samples { january, postings_csv, prices_csv, rates_csv }
 
@@ -157,4 +158,68 @@ fn damage(path: Str, position: u16, flip: u8) {
   var contents = read_file_bytes(path) else panic("there's no such file")
   contents[Int(position) % contents.size] ^= flip
   write_file(path, contents)
+}
+
+test "a damaged journal is never used to reverse a sale" (position: u16, bit: u8) with scenarios {
+  with_tool(() => {
+    export_night(8, [stay])
+    damage("books/journal/2027-01-08", position, 1 << (bit % 8))
+    expect try_export(9, [cancel_stay])
+      == refused("the journal for 2027-01-08 is damaged, so restore it from a backup")
+  })
+}
+
+test "a night that's lost from the journal is noticed" with scenarios {
+  with_tool(() => {
+    for day in 8..=10 { export_night(day, []) }
+    lost = january(each(8..=10))
+    remove_file("books/journal/{lost}")
+    expect try_export(11, []) == refused("the journal has lost {lost}, so restore it from a backup")
+  })
+}
+
+test "a night whose files weren't all written holds up the next, and keeps its first rates"
+    with scenarios {
+  with_tool(() => {
+    export_night(8, [charge])
+    first_details = details(8)
+    page = read_file_bytes("books/journal/2027-01-08") else panic("it was exported")
+    write_file("books/journal/2027-01-08.unfinished", page)
+    remove_file("books/journal/2027-01-08")
+    remove_file("books/2027-01-08/LIS1.rev")
+    write_file("rates", rates_csv.replace("13", "23"))
+
+    expect try_export(9, []) == refused("the export of 2027-01-08 didn't finish, so run it again")
+    expect try_export(8, [charge]).exit_code == 0
+    expect details(8) == first_details
+    export_night(9, [])
+  })
+}
+
+test "whatever fails, a night is exported whole or can be run again" with scenarios {
+  with_tool(() => {
+    export_night(8, [stay])
+    check_all_or_nothing(export_command(9, [charge, cancel_stay]), reads: [
+      reconcile_command(8),
+      reconcile_command(9),
+    ])
+  })
+}
+
+type Rival = same_night | same_night_other_postings | next_night | reconcile
+
+test "two commands at once act as if one ran after the other" (rival: Rival, goes_first: Bool)
+    with scenarios {
+  with_tool(() => {
+    export_night(8, [stay])
+    ours = export_command(9, [cancel_stay])
+    theirs = match rival {
+      :same_night => ours
+      :same_night_other_postings => export_command(9, [charge], "other")
+      :next_night => export_command(10, [cancel_stay], "other")
+      :reconcile => reconcile_command(9)
+    }
+
+    if goes_first { check_concurrent(theirs, ours) } else { check_concurrent(ours, theirs) }
+  })
 }
