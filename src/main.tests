@@ -3,7 +3,9 @@ import server/scenarios {
   CommandResult, check_all_or_nothing, check_concurrent, read_file, read_file_bytes, remove_file,
   run_command, write_file,
 }
+import ./model { Model, parse_detail }
 import ./samples { january, postings_csv, prices_csv, rates_csv }
+import ./terms { Euros }
 
 fn with_tool(scene: fn()) {
   scenarios.run(
@@ -221,5 +223,63 @@ test "two commands at once act as if one ran after the other" (rival: Rival, goe
     }
 
     if goes_first { check_concurrent(theirs, ours) } else { check_concurrent(ours, theirs) }
+  })
+}
+
+// There are few references, so that steps often meet, and amounts that fill up to three fields.
+type Sale = Int where 0 <= it < 6
+type Column = Int where 0 <= it < 3
+type Cents = Int where 0 <= it <= 25_000_000
+type Few = Int where 0 <= it <= 5
+type Hundredths = Int where 0 <= it <= 9999
+
+type Step =
+  | charge(Sale, Column, Cents, is_refund: Bool)
+  | package(Sale, Cents, extra_nights: Few, extra_rooms: Few, meals: Few, spa_visits: Few)
+  | cancel(Sale)
+  | set_rate(Column, Hundredths)
+  | set_price(Column, Hundredths)
+
+// Takes a step in the model, and returns the posting for it, if there is one.
+fn take_step(edit expected: Model, step: Step) -> Text? {
+  match step {
+    :charge(sale, column, cents, is_refund) if not expected.sold.has("S{sale}") => {
+      gross = if is_refund { -cents } else { cents }
+      expected.charge("S{sale}", column, gross)
+      "LIS1,S{sale},{["room", "meal", "spa"][column]},{Euros.units(gross)},,,,"
+    }
+    :package(sale, cents, nights, rooms, meals, visits) if not expected.sold.has("S{sale}") => {
+      expected.package("S{sale}", cents, nights + 1, [rooms + 1, meals, visits])
+      "LIS1,S{sale},package,{Euros.units(cents)},{nights + 1},{rooms + 1},{meals},{visits}"
+    }
+    :cancel(sale) if expected.sold.has("S{sale}") and not expected.canceled.has("S{sale}") => {
+      expected.cancel("S{sale}")
+      "LIS1,S{sale},cancel,,,,,"
+    }
+    else => none
+  }
+}
+
+fn table_csv(hundredths: [Int]) -> Text {
+  "hotel,since,room,meal,spa\nLIS1,2020-01-01," + hundredths.map(n => "{Euros.units(n)}").join(",")
+}
+
+test "a week of files matches the model, while rates and prices are rewritten" (
+  week: [List<Step>; 7],
+) with scenarios {
+  with_tool(() => {
+    var expected = Model(8)
+    for night, steps in week {
+      for step in steps {
+        if step is :set_rate(column, rate) { expected.rates[column] = rate }
+        if step is :set_price(column, price) { expected.prices[column] = price + 1 }
+      }
+
+      write_file("rates", table_csv(expected.rates))
+      write_file("prices", table_csv(expected.prices))
+      posting_rows = steps.filter_map(step => take_step(edit expected, step))
+      export_night(8 + night, posting_rows.map(row => row[..]))
+      expect details(8 + night).map(line => parse_detail(line)) == expected.close()
+    }
   })
 }
