@@ -9,7 +9,20 @@ night,hotel,reference,kind,amount,nights,rooms,meals,spa_visits
 2027-01-08,LIS1,F-1,meal,-0.01,,,,
 END
 
-"$PROGRAM" export 2027-01-08 --books books --postings postings.csv --rates rates.csv --prices prices.csv > report
+export_night() {
+  "$PROGRAM" export "$1" --books books --postings "$2" --rates rates.csv --prices prices.csv > report
+}
+
+export_night 2027-01-08 postings.csv
 grep -q 'Differences: none' report
 printf '%-43s\r\n' 'HLIS1  20270108' 'D20270108F-1         MEAL1300000000J000000}' \
   'T000001000000000000J000000000000{' | cmp - books/2027-01-08/LIS1.rev
+
+# Delivered files may be moved away, but the journal's first night still can't go missing unnoticed.
+head -n 1 postings.csv > quiet.csv
+export_night 2027-01-09 quiet.csv
+rm -r books/2027-01-08
+export_night 2027-01-10 quiet.csv
+rm books/journal/2027-01-08
+if export_night 2027-01-11 quiet.csv 2> error; then exit 1; fi
+grep -q 'the journal has lost 2027-01-08' error
