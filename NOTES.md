@@ -10,6 +10,8 @@ SPEC.md is a brief, so these are decisions that the owner should confirm.
 - **What does canceling a package in mid-stay mean?** Here it undoes the whole sale: the nights that
   were exported are reversed, and the rest are never exported. What the guest still owes is posted
   again under a new reference.
+- **How are sales from before the takeover canceled?** They aren't in the journal, so canceling one is
+  refused. It can be posted as a refund, which is taxed at tonight's rate, as the old writer would.
 - **Are three tax categories enough?** There are room, meal and spa, with one rate each for a hotel
   and night. Drinks that are taxed apart from meals have no category of their own.
 
@@ -21,3 +23,27 @@ SPEC.md is a brief, so these are decisions that the owner should confirm.
 5. Nothing is exported or reversed twice, and no night is left out, even after a crash or a second run.
 6. No file goes out unless the old reader accepts it with the right totals, and every difference from
    the old writer has an explanation.
+
+## Other rules
+- A package is divided when it's sold, by the list prices then given for each of its nights. Each piece
+  is taxed on its own night, at the rate given then.
+- Meals and spa visits are spread evenly over a stay, with any left over on the earliest nights.
+- A spare cent goes to the piece that lost most in rounding, and on a tie to the earliest night, and
+  then to room, meal and spa in that order. A piece of 0.00 still gets a record.
+- Half a cent of VAT rounds away from zero. A refund with no VAT has a negative zero, as the old writer's has.
+- A large amount becomes records of 99,999.99 and then a remainder. Its VAT is rounded once, on the
+  whole, so one record's may be a cent from the VAT on that record alone.
+- A reversal goes in the file of the night of the cancellation, but keeps the date of the record that it
+  reverses. A stay that was sold earlier and is canceled tonight doesn't export tonight's pieces.
+- A file has the postings' records in their order, and then stays in progress in order of reference.
+- Every hotel that has rates for a night gets a file, even an empty one.
+- A hotel can use a reference for only one sale, ever, even if that's canceled. Case matters.
+- One bad posting refuses the whole night, for all hotels. So does a posting dated another night.
+- A new books folder may start on any night. After that, only the next night is accepted.
+- Exporting a night again rewrites its first bytes, whatever the rates and prices are now. It's refused
+  if the postings differ. A late posting goes in a later night, with that night's date.
+- A night's folder may be moved away once it's delivered. A lost or damaged journal stops new exports,
+  except that losing its latest nights can only be noticed while their folders are still there.
+- A hotel's code is 1 to 6 capitals or digits, and a reference is 1 to 12 ASCII characters with no spaces.
+- The limits are 999,999,999.99 for a posting, 0.01 to 999,999.99 for a list price, 99.99% for a rate,
+  999 nights, 99,999 each of rooms, meals and spa visits in a package, and 999,999 records in a file.
