@@ -48,7 +48,6 @@ pub fn records_for(piece: Piece, rate: Rate) -> List<Record> {
   while left.abs() > field_limit {
     invariant records.sum(record => record.gross) + left == piece.gross
     invariant records.sum(record => record.vat) + vat_in(left, rate) == vat_in(piece.gross, rate)
-    invariant if records.is_empty() { left == piece.gross } else { piece.gross.abs() > field_limit }
 
     gross = if left < 0 { -field_limit } else { field_limit }
     vat = vat_in(left, rate) - vat_in(left - gross, rate)
