@@ -55,8 +55,22 @@ fn parts_of(package: Package, first_night: Date, prices_on: fn(Date) -> Prices?)
   parts
 }
 
+// The records of each piece whose night has come, in order, at the rate for its category.
+pub spec fn records_due(pieces: [Piece], night: Date, rates: Rates) -> [Record] {
+  pieces
+    .filter(piece => piece.night <= night)
+    .flat_map(piece => records_for(piece, rates.of(piece.category)))
+}
+
 // Taxes the pieces whose night has come, and returns their records.
 pub fn Account.export_due(edit self, night: Date, rates: Rates) -> List<Record> {
+  claim result == records_due(old @pending, night, rates)
+
+  // No revenue goes out early or at another category's rate.
+  claim every record in result {
+    record.night <= night and record.rate == rates.of(record.category)
+  }
+
   claim @exported == old @exported + result
   claim @pending == (old @pending).filter(piece => piece.night > night)
   claim @item == old @item and @is_canceled == old @is_canceled

@@ -42,6 +42,12 @@ pub fn records_for(piece: Piece, rate: Rate) -> List<Record> {
   }
 
   claim (result.size == 1) == (-99_999.99 <= piece.gross <= 99_999.99)
+  claim every i in 0..result.size - 1 { result[i].gross.abs() == 99_999.99 }
+
+  // No VAT is moved from one record to another, beyond the cent that rounding once may take.
+  claim every record in result { -0.01 <= record.vat - vat_in(record.gross, rate) <= 0.01 }
+  claim never panics
+  claim terminates
 
   Piece { night, category, .. } = piece
   var records = List<Record>(), left: Amount = piece.gross

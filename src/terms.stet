@@ -27,6 +27,8 @@ pub table Category | code: Str {
 pub data Rates { room: Rate, meal: Rate, spa: Rate }
 
 pub fn Rates.of(self, category: Category) -> Rate {
+  claim result == [@room, @meal, @spa][Int(category)]
+
   match category {
     :room => @room
     :meal => @meal
