@@ -1,6 +1,6 @@
 // An account follows one sale from the night it's posted until it's all exported, or canceled.
 import bytes { Bytes }
-import time { Date }
+import time { Date, date_of_epoch_day, epoch_day }
 import ./packages { Package, Part }
 import ./postings { Item }
 import ./records { Piece, Record, records_for }
@@ -25,10 +25,63 @@ pub Account is Bytes
 
 pub type Refusal = no_list_price(Category, Date) | past_last_date | already_canceled
 
+// What a package includes on each night of its stay, at that night's list prices.
+pub spec fn included_parts(
+  package: Package,
+  first_night: Date,
+  prices_on: fn(Date) -> Prices?,
+) -> [Part] {
+  range_list(0, package.nights).flat_map(
+    index => Category.all.flat_map(
+      category => included_part(package, first_night, index, category, prices_on)
+    )
+  )
+}
+
+pub spec fn included_part(
+  package: Package,
+  first_night: Date,
+  index: Size,
+  category: Category,
+  prices_on: fn(Date) -> Prices?,
+) -> [Part] {
+  night = date_of_epoch_day(epoch_day(first_night) + index)
+  count = package.count_on(index, category)
+  list_price = prices_on(night)?.of(category) else return []
+  if count == 0 { [] } else { [Part { night, category, count, list_price }] }
+}
+
+// Each night of the stay has a date, and a list price for all that it includes.
+pub spec fn is_priced(package: Package, first_night: Date, prices_on: fn(Date) -> Prices?) -> Bool {
+  every index in 0..package.nights {
+    first_night.plus_days(index) is some(night) and every category in Category.all {
+      package.count_on(index, category) == 0 or prices_on(night)?.of(category) is not none
+    }
+  }
+}
+
 // A package is divided here, once, so a later change to the list prices doesn't affect it.
 pub fn Account.open(night: Date, item: Item, prices_on: fn(Date) -> Prices?) -> Account {
   claim if succeeds {
     result.item == item and result.exported.is_empty() and not result.is_canceled
+  }
+
+  claim if succeeds { result.sold_on == night }
+  claim if item is :single(category, gross) {
+    succeeds and result.pending == [Piece { night, category, gross }]
+  }
+
+  claim if item is :package(package) { succeeds == is_priced(package, night, prices_on) }
+  claim if succeeds and item is :package(package) {
+    result.pending == packages.divide(package.price, included_parts(package, night, prices_on))
+  }
+
+  // No revenue is booked outside the stay, or under a category that the guest didn't buy.
+  claim if succeeds and item is :package(package) {
+    every piece in result.pending {
+      index = epoch_day(piece.night) - epoch_day(night)
+      0 <= index < package.nights and package.count_on(index, piece.category) > 0
+    }
   }
 
   pending: List<Piece> = match item {
@@ -40,11 +93,40 @@ pub fn Account.open(night: Date, item: Item, prices_on: fn(Date) -> Prices?) -> 
 }
 
 fn parts_of(package: Package, first_night: Date, prices_on: fn(Date) -> Prices?) -> List<Part> {
+  claim succeeds == is_priced(package, first_night, prices_on)
+  claim if succeeds { result == included_parts(package, first_night, prices_on) }
+  claim if succeeds {
+    every part in result {
+      index = epoch_day(part.night) - epoch_day(first_night)
+      0 <= index < package.nights and package.count_on(index, part.category) > 0
+    }
+  }
+
   var parts = List<Part>()
   for index in 0..package.nights {
+    invariant parts == range_list(0, index).flat_map(
+      done => Category.all.flat_map(
+        category => included_part(package, first_night, done, category, prices_on)
+      )
+    )
+    invariant every done in 0..index {
+      first_night.plus_days(done) is some(date) and every category in Category.all {
+        package.count_on(done, category) == 0 or prices_on(date)?.of(category) is not none
+      }
+    }
+
     night = first_night.plus_days(index) else fail Refusal.past_last_date
     prices = prices_on(night)
-    for category in Category.all {
+    spec earlier = parts
+    for i, category in Category.all {
+      invariant parts
+        == earlier + Category.all[..i].flat_map(
+          done => included_part(package, first_night, index, done, prices_on)
+        )
+      invariant every done in Category.all[..i] {
+        package.count_on(index, done) == 0 or prices?.of(done) is not none
+      }
+
       count = package.count_on(index, category)
       if count == 0 { continue }
       list_price = prices?.of(category) else fail Refusal.no_list_price(category, night)

@@ -32,6 +32,30 @@ pub fn Package.count_on(self, index: Size, category: Category) -> Count {
   }
 }
 
+// A stay has its rooms on every night, and each meal and spa visit on just one. No night has more
+// than an earlier one, or two fewer.
+pub proof fn stay_includes_what_was_sold(package: Package) {
+  spec indexes = range_list(0, package.nights)
+  claim every index in 0..package.nights { package.count_on(index, :room) == package.rooms }
+  claim indexes.sum(index => package.count_on(index, :meal)) == package.meals
+  claim indexes.sum(index => package.count_on(index, :spa)) == package.spa_visits
+  claim every category: Category {
+    every later in 0..package.nights {
+      every earlier in 0..later {
+        0 <= package.count_on(earlier, category) - package.count_on(later, category) <= 1
+      }
+    }
+  }
+
+  spread_adds_up(package.meals, package.nights, package.nights)
+  spread_adds_up(package.spa_visits, package.nights, package.nights)
+}
+
+proof fn spread_adds_up(count: Count, nights: Nights, done: Size) {
+  claim range_list(0, done).sum(index => spread(count, nights, index))
+    == done * (count / nights) + min(done, count % nights)
+}
+
 // Spreads things evenly over the nights, with any that are left over on the earliest.
 fn spread(count: Count, nights: Nights, index: Size) -> Count {
   count / nights + if index < count % nights { 1 } else { 0 }

@@ -9,6 +9,8 @@ import ./terms { Category, Hotel, Rate, Rates }
 pub data Prices { room: ListPrice?, meal: ListPrice?, spa: ListPrice? }
 
 pub fn Prices.of(self, category: Category) -> ListPrice? {
+  claim result == [@room, @meal, @spa][Int(category)]
+
   match category {
     :room => @room
     :meal => @meal
