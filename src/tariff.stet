@@ -35,6 +35,17 @@ fn Schedule.add(edit self, hotel: Hotel, start: Date, take value: T) {
 }
 
 pub fn Schedule.on<T: Copy>(self, hotel: Hotel, night: Date) -> T? {
+  // It's the hotel's latest row that has begun, in whatever order the rows came.
+  spec rows = @periods.get(hotel) else []
+  claim (result is none) == every row in rows { row.start > night }
+  claim if result is some(value) {
+    any latest in rows {
+      identical(latest.value, value)
+        and latest.start <= night
+        and every row in rows { row.start <= latest.start or row.start > night }
+    }
+  }
+
   in_force(try @periods.get(hotel), night)?.value
 }
 
