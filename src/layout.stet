@@ -2,7 +2,7 @@
 // this, so it mustn't share any code or constants with the writer.
 import time { Date }
 import ./records { Record }
-import ./terms { Category }
+import ./terms { Category, Reference }
 
 // The cents in an amount's field, whose last character is its last digit and its sign together.
 pub spec fn cents_in(field: [u8]) -> Int? {
@@ -54,4 +54,36 @@ pub spec fn is_detail(line: [u8], reference: [u8], record: Record) -> Bool {
     // As in the old writer, both amounts have the sign of the gross, even if they're zero.
     and is_minus(line[35]) == (record.gross < 0)
     and is_minus(line[42]) == (record.gross < 0)
+}
+
+pub data Detail { reference: Reference, record: Record }
+
+pub spec fn is_header(line: [u8], hotel: [u8], night: Date) -> Bool {
+  is_line(line, 'H')
+    and has_text(line[1..7], hotel)
+    and has_night(line[7..15], night)
+    and has_text(line[15..43], "")
+}
+
+pub spec fn is_trailer(line: [u8], details: [Detail]) -> Bool {
+  is_line(line, 'T')
+    and line[1..7].parse_digits(10) == details.size
+    and cents_in(line[7..20]) == details.sum(detail => detail.record.gross.units)
+    and cents_in(line[20..33]) == details.sum(detail => detail.record.vat.units)
+    and has_text(line[33..43], "")
+}
+
+// All of a file but its trailer.
+pub spec fn is_body(body: [u8], hotel: [u8], night: Date, details: [Detail]) -> Bool {
+  body.size == 45 * (details.size + 1)
+    and is_header(body[..45], hotel, night)
+    and every i, detail in details {
+      is_detail(body[45 * (i + 1)..45 * (i + 2)], detail.reference, detail.record)
+    }
+}
+
+pub spec fn is_file(file: [u8], hotel: [u8], night: Date, details: [Detail]) -> Bool {
+  file.size >= 45
+    and is_body(file[..file.size - 45], hotel, night, details)
+    and is_trailer(file[file.size - 45..], details)
 }

@@ -1,6 +1,7 @@
 // All that was decided on one night. Its files and its reconciliation are made from this alone.
 import time { Date }
 import ./accounts { Account }
+import ./layout { Detail }
 import ./postings { Posting }
 import ./records { Record }
 import ./revenue_file { Writer }
@@ -34,10 +35,31 @@ fn Sheet.postings(self) -> List<Posting> {
   })
 }
 
+pub spec fn details_of(entries: [Entry]) -> [Detail] {
+  entries.flat_map(entry => entry.records.map(record => Detail {
+    reference: entry.reference,
+    record,
+  }))
+}
+
 pub fn Sheet.file(self, date: Date) -> Text {
+  // The file has each of the entries' records once, in order, and nothing else.
+  claim if succeeds { layout.is_file(result, @hotel, date, details_of(@entries)) }
+  claim fails == (details_of(@entries).size > 999_999)
+
   var writer = Writer(@hotel, date)
-  for entry in @entries {
-    for record in entry.records { writer.add(entry.reference, record) }
+  for i, entry in @entries {
+    invariant writer.hotel == @hotel and writer.night == date
+    invariant writer.written == details_of(@entries[..i])
+
+    for j, record in entry.records {
+      invariant writer.hotel == @hotel and writer.night == date
+      invariant writer.written
+        == details_of(@entries[..i])
+          + entry.records[..j].map(done => Detail { reference: entry.reference, record: done })
+
+      writer.add(entry.reference, record)
+    }
   }
 
   writer.finish()

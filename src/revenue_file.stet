@@ -1,6 +1,6 @@
 // The new writer. legacy/revfile.h describes the format.
 import time { Date }
-import ./layout
+import ./layout { Detail }
 import ./records { Record }
 import ./terms { Euros, Hotel, Reference, Sum }
 
@@ -10,28 +10,57 @@ pub const max_details = 999_999
 // The trailer can't count any more details.
 pub data Full {}
 
-pub type Writer { text: Text, details: Size = 0, total: Sum = Sum {} }
+pub type Writer {
+  text: Text,
+  details: Size = 0,
+  total: Sum = Sum {},
+  pub readonly hotel: ProofOnly<Hotel>,
+  pub readonly night: ProofOnly<Date>,
+  pub readonly written: ProofOnly<List<Detail>> = proof_only([]),
+}
+  claim layout.is_body(@text, @hotel, @night, @written)
+  claim @details == @written.size
+  claim @total.gross.units == @written.sum(each => each.record.gross.units)
+  claim @total.vat.units == @written.sum(each => each.record.vat.units)
   // The trailer's fields have room for the count and the totals.
   claim @details <= max_details
   claim @total.gross.units.abs() <= @details * 9_999_999
   claim @total.vat.units.abs() <= @details * 9_999_999
 
 pub fn Writer.new(hotel: Hotel, night: Date) -> Writer {
-  Writer { text: line("H{hotel.pad_end(6)}{night_field(night)}") }
+  claim result.hotel == hotel and result.night == night and result.written.is_empty()
+
+  Writer { text: header(hotel, night), hotel: proof_only(hotel), night: proof_only(night) }
 }
 
 pub fn Writer.add(edit self, reference: Reference, record: Record) {
+  claim fails == (old @written.size == 999_999)
+  claim if succeeds { @written == old @written + [Detail { reference, record }] }
+  claim @hotel == old @hotel and @night == old @night
+
   if @details == max_details { fail Full {} }
   @text.add(detail(reference, record))
   @details += 1
   @total = Sum { gross: @total.gross + record.gross, vat: @total.vat + record.vat }
+  @written = proof_only(@written + [Detail { reference, record }])
 }
 
 pub fn Writer.finish(take self) -> Text {
+  claim layout.is_file(result, @hotel, @night, @written)
+
+  proof number_fits(@details, 6)
   gross = amount_field(@total.gross, 13, @total.gross < 0)
   vat = amount_field(@total.vat, 13, @total.vat < 0)
   trailer = line("T{@details.zero_pad(6)}{gross}{vat}")
+  prove layout.is_trailer(trailer, @written)
   take @text + trailer
+}
+
+fn header(hotel: Hotel, night: Date) -> Text {
+  claim layout.is_header(result, hotel, night)
+
+  proof text_fits(hotel, 6)
+  line("H{hotel.pad_end(6)}{night_field(night)}")
 }
 
 fn detail(reference: Reference, record: Record) -> Text {

@@ -52,7 +52,7 @@ test "so does every small amount, and the largest, at each of Portugal's rates" 
 
 test "a file takes as many details as its trailer can count" {
   record = Record { night: january(8), category: :room, rate: 6, gross: 106, vat: 6 }
-  var writer = Writer { text: "", details: max_details - 1 }
+  var writer = Writer { ..Writer("LIS1", january(8)), details: max_details - 1 }
   writer.add("F-1", record)
   expect writer.add("F-2", record) fails Full {}
   expect writer.finish().contains("T999999")
