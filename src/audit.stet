@@ -1,6 +1,7 @@
 // The night audit, which turns a night's postings and the stays in progress into its records.
 import time { Date }
 import ./accounts { Account }
+import ./history { Sale, account_after, entries_in, entries_of }
 import ./nights { Entry, Night, Sheet }
 import ./postings { Posting }
 import ./tariff { Tariff }
@@ -27,21 +28,49 @@ pub Refused is Shown {
 
 // It keeps only the accounts that tonight needs, so its memory doesn't grow with the history.
 pub type Audit {
-  date: Date,
-  postings: List<Posting>,
-  mentioned: Set<(Hotel, Reference)>,
-  accounts: Map<(Hotel, Reference), Account> = Map(),
+  pub readonly date: Date,
+  pub readonly postings: List<Posting>,
+  pub readonly recalled: ProofOnly<List<Night>> = proof_only([]),
+  mentioned: Set<Sale>,
+  accounts: Map<Sale, Account> = Map(),
+}
+  // It has the latest account of each sale that's posted to tonight or has pieces waiting.
+  claim every posting in @postings { @mentioned.has((posting.hotel, posting.reference)) }
+  claim every sale: Sale {
+    @accounts.get(sale) == account_to_keep(entries_of(@recalled, sale), @mentioned.has(sale))
+  }
+
+spec fn account_to_keep(entries: [Entry], is_mentioned: Bool) -> Account? {
+  account = try account_after(entries)
+  if is_mentioned or account.pending.size > 0 { account } else { none }
 }
 
 pub fn Audit.new(date: Date, take postings: List<Posting>) -> Audit {
+  claim result.date == date and result.postings == postings and result.recalled.is_empty()
+
   mentioned = Set.of(postings.map(posting => (posting.hotel, posting.reference)))
   Audit { date, postings, mentioned }
 }
 
 // Call this with every earlier night, oldest first.
 pub fn Audit.recall(edit self, earlier: Night) {
-  for sheet in earlier.sheets {
-    for entry in sheet.entries {
+  claim @recalled == old @recalled + [earlier]
+  claim @date == old @date and @postings == old @postings
+
+  for i, sheet in earlier.sheets {
+    invariant every sale: Sale {
+      seen = entries_of(@recalled, sale) + entries_in(earlier.sheets[..i], sale)
+      @accounts.get(sale) == account_to_keep(seen, @mentioned.has(sale))
+    }
+
+    for j, entry in sheet.entries {
+      invariant every sale: Sale {
+        seen = entries_of(@recalled, sale)
+          + entries_in(earlier.sheets[..i], sale)
+          + sheet.entries[..j].filter(each => (sheet.hotel, each.reference) == sale)
+        @accounts.get(sale) == account_to_keep(seen, @mentioned.has(sale))
+      }
+
       key = (sheet.hotel, entry.reference)
       if @mentioned.has(key) or not entry.account.pending.is_empty() {
         @accounts[key] = entry.account
@@ -50,6 +79,8 @@ pub fn Audit.recall(edit self, earlier: Night) {
       }
     }
   }
+
+  @recalled = proof_only(@recalled + [earlier])
 }
 
 pub fn Audit.close(take self, tariff: Tariff) -> Night {
@@ -87,7 +118,7 @@ pub fn Audit.close(take self, tariff: Tariff) -> Night {
 }
 
 fn post(
-  edit known: Map<(Hotel, Reference), Account>,
+  edit known: Map<Sale, Account>,
   posting: Posting,
   date: Date,
   rates: Rates,
