@@ -4,8 +4,8 @@ import time { Date, date_of_epoch_day, epoch_day }
 import ./packages { Package, Part }
 import ./postings { Item }
 import ./records { Piece, Record, records_for }
-import ./tariff { Prices }
-import ./terms { Category, Rates }
+import ./tariff { Tariff }
+import ./terms { Category, Hotel, Rates }
 
 // `exported` has the sale's records as they first went out, and not their reversals.
 pub type Account {
@@ -29,11 +29,12 @@ pub type Refusal = no_list_price(Category, Date) | past_last_date | already_canc
 pub spec fn included_parts(
   package: Package,
   first_night: Date,
-  prices_on: fn(Date) -> Prices?,
+  hotel: Hotel,
+  tariff: Tariff,
 ) -> [Part] {
   range_list(0, package.nights).flat_map(
     index => Category.all.flat_map(
-      category => included_part(package, first_night, index, category, prices_on)
+      category => included_part(package, first_night, index, category, hotel, tariff)
     )
   )
 }
@@ -43,25 +44,27 @@ pub spec fn included_part(
   first_night: Date,
   index: Size,
   category: Category,
-  prices_on: fn(Date) -> Prices?,
+  hotel: Hotel,
+  tariff: Tariff,
 ) -> [Part] {
   night = date_of_epoch_day(epoch_day(first_night) + index)
   count = package.count_on(index, category)
-  list_price = prices_on(night)?.of(category) else return []
+  list_price = tariff.prices.on(hotel, night)?.of(category) else return []
   if count == 0 { [] } else { [Part { night, category, count, list_price }] }
 }
 
 // Each night of the stay has a date, and a list price for all that it includes.
-pub spec fn is_priced(package: Package, first_night: Date, prices_on: fn(Date) -> Prices?) -> Bool {
+pub spec fn is_priced(package: Package, first_night: Date, hotel: Hotel, tariff: Tariff) -> Bool {
   every index in 0..package.nights {
     first_night.plus_days(index) is some(night) and every category in Category.all {
-      package.count_on(index, category) == 0 or prices_on(night)?.of(category) is not none
+      package.count_on(index, category) == 0
+        or tariff.prices.on(hotel, night)?.of(category) is not none
     }
   }
 }
 
 // A package is divided here, once, so a later change to the list prices doesn't affect it.
-pub fn Account.open(night: Date, item: Item, prices_on: fn(Date) -> Prices?) -> Account {
+pub fn Account.open(night: Date, item: Item, hotel: Hotel, tariff: Tariff) -> Account {
   claim if succeeds {
     result.item == item and result.exported.is_empty() and not result.is_canceled
   }
@@ -71,9 +74,9 @@ pub fn Account.open(night: Date, item: Item, prices_on: fn(Date) -> Prices?) -> 
     succeeds and result.pending == [Piece { night, category, gross }]
   }
 
-  claim if item is :package(package) { succeeds == is_priced(package, night, prices_on) }
+  claim if item is :package(package) { succeeds == is_priced(package, night, hotel, tariff) }
   claim if succeeds and item is :package(package) {
-    result.pending == packages.divide(package.price, included_parts(package, night, prices_on))
+    result.pending == packages.divide(package.price, included_parts(package, night, hotel, tariff))
   }
 
   // No revenue is booked outside the stay, or under a category that the guest didn't buy.
@@ -86,15 +89,18 @@ pub fn Account.open(night: Date, item: Item, prices_on: fn(Date) -> Prices?) -> 
 
   pending: List<Piece> = match item {
     :single(category, gross) => [Piece { night, category, gross }]
-    :package(package) => packages.divide(package.price, parts_of(package, night, prices_on))
+    :package(package) => packages.divide(package.price, parts_of(package, night, hotel, tariff))
   }
 
   Account { sold_on: night, item, pending }
 }
 
-fn parts_of(package: Package, first_night: Date, prices_on: fn(Date) -> Prices?) -> List<Part> {
-  claim succeeds == is_priced(package, first_night, prices_on)
-  claim if succeeds { result == included_parts(package, first_night, prices_on) }
+fn parts_of(package: Package, first_night: Date, hotel: Hotel, tariff: Tariff) -> List<Part> {
+  claim succeeds == is_priced(package, first_night, hotel, tariff)
+  claim if succeeds {
+    result == included_parts(package, first_night, hotel, tariff)
+  }
+
   claim if succeeds {
     every part in result {
       index = epoch_day(part.night) - epoch_day(first_night)
@@ -106,22 +112,23 @@ fn parts_of(package: Package, first_night: Date, prices_on: fn(Date) -> Prices?)
   for index in 0..package.nights {
     invariant parts == range_list(0, index).flat_map(
       done => Category.all.flat_map(
-        category => included_part(package, first_night, done, category, prices_on)
+        category => included_part(package, first_night, done, category, hotel, tariff)
       )
     )
     invariant every done in 0..index {
       first_night.plus_days(done) is some(date) and every category in Category.all {
-        package.count_on(done, category) == 0 or prices_on(date)?.of(category) is not none
+        package.count_on(done, category) == 0
+          or tariff.prices.on(hotel, date)?.of(category) is not none
       }
     }
 
     night = first_night.plus_days(index) else fail Refusal.past_last_date
-    prices = prices_on(night)
+    prices = tariff.prices.on(hotel, night)
     spec earlier = parts
     for i, category in Category.all {
       invariant parts
         == earlier + Category.all[..i].flat_map(
-          done => included_part(package, first_night, index, done, prices_on)
+          done => included_part(package, first_night, index, done, hotel, tariff)
         )
       invariant every done in Category.all[..i] {
         package.count_on(index, done) == 0 or prices?.of(done) is not none
@@ -155,7 +162,7 @@ pub fn Account.export_due(edit self, night: Date, rates: Rates) -> List<Record> 
 
   claim @exported == old @exported + result
   claim @pending == (old @pending).filter(piece => piece.night > night)
-  claim @item == old @item and @is_canceled == old @is_canceled
+  claim @sold_on == old @sold_on and @item == old @item and @is_canceled == old @is_canceled
   claim if old @is_canceled { result.is_empty() }
 
   var records = List<Record>(), later = List<Piece>()
@@ -175,10 +182,16 @@ pub fn Account.export_due(edit self, night: Date, rates: Rates) -> List<Record> 
   records
 }
 
+pub spec fn reversal_of(records: [Record]) -> [Record] {
+  records.map(record => Record { ..record, gross: -record.gross, vat: -record.vat })
+}
+
 // Returns the records that reverse the sale. It's given no rates or prices, as it must use none.
 pub fn Account.cancel(edit self) -> List<Record> {
   claim fails == old @is_canceled
   claim @is_canceled and @exported == old @exported
+  claim @sold_on == old @sold_on and @item == old @item
+  claim if succeeds { result == reversal_of(@exported) }
   claim if succeeds {
     result.size == @exported.size and every i, first in @exported {
       result[i].gross == -first.gross

@@ -1,14 +1,18 @@
-import ./samples { january, mainland }
+import ./samples { january, mainland, rates_csv }
+import ./tariff { read_prices, read_rates }
 import ./terms { Euros, Rate }
 
 // Rooms cost more from the 9th, and the spa isn't offered.
-fn prices_on(night: Date) -> Prices? {
-  Prices { room: if night < january(9) { 100 } else { 150 }, meal: 25, spa: none }
+fn rising_prices() -> Tariff {
+  prices = "hotel,since,room,meal,spa\nLIS1,2027-01-01,100,25,\nLIS1,2027-01-09,150,25,"
+  Tariff { rates: read_rates(rates_csv), prices: read_prices(prices) }
 }
 
 const weekend = Package { price: 280, nights: 2, rooms: 1, meals: 4, spa_visits: 0 }
 
-fn open(package: Package) -> Account { Account.open(january(8), :package(package), prices_on) }
+fn open(package: Package) -> Account {
+  Account.open(january(8), :package(package), "LIS1", rising_prices())
+}
 
 fn record(day: Int, category: Category, rate: Rate, gross: Euros, vat: Euros) -> Record {
   Record { night: january(day), category, rate, gross, vat }
@@ -39,5 +43,5 @@ test "a package needs a list price for all that it includes" {
 
 test "a stay can't run past the last date that a file can hold" {
   last = Date.of(9999, 12, 31) else panic("that's a date")
-  expect Account.open(last, :package(weekend), prices_on) fails :past_last_date
+  expect Account.open(last, :package(weekend), "LIS1", rising_prices()) fails :past_last_date
 }

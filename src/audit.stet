@@ -1,7 +1,7 @@
 // The night audit, which turns a night's postings and the stays in progress into its records.
 import time { Date }
 import ./accounts { Account }
-import ./history { Sale, account_after, entries_in, entries_of }
+import ./history { Sale, account_after, entries_in, entries_of, follows, is_due }
 import ./nights { Entry, Night, Sheet }
 import ./postings { Posting }
 import ./tariff { Tariff }
@@ -117,6 +117,16 @@ pub fn Audit.close(take self, tariff: Tariff) -> Night {
   Night { date: @date, sheets: sheets.values() }
 }
 
+// A sale needs an unused reference and its list prices, and a cancellation a sale that stands.
+spec fn can_post(known: Account?, posting: Posting, date: Date, tariff: Tariff) -> Bool {
+  match posting.action {
+    :sell(:single(_, _)) => known is none
+    :sell(:package(package)) =>
+      known is none and accounts.is_priced(package, date, posting.hotel, tariff)
+    :cancel => known is some(account) and not account.is_canceled
+  }
+}
+
 fn post(
   edit known: Map<Sale, Account>,
   posting: Posting,
@@ -124,12 +134,22 @@ fn post(
   rates: Rates,
   tariff: Tariff,
 ) -> Entry {
+  spec sale = (posting.hotel, posting.reference)
+  claim succeeds == can_post((old known).get(sale), posting, date, tariff)
+  claim if succeeds and tariff.rates.on(posting.hotel, date) == rates {
+    follows((old known).get(sale), result, posting.hotel, date, tariff)
+  }
+
+  claim if succeeds { result.posting(posting.hotel) == posting }
+  claim if succeeds { known.get(sale) == result.account }
+  claim every other: Sale { other == sale or known.get(other) == (old known).get(other) }
+
   Posting { hotel, reference, action } = posting
   key = (hotel, reference)
   match action {
     :sell(item) => {
       if known.get(key) is some(earlier) { fail Reason.already_sold(earlier.sold_on) }
-      var account = Account.open(date, item, night => tariff.prices.on(hotel, night))
+      var account = Account.open(date, item, hotel, tariff)
       records = account.export_due(date, rates)
       known[key] = account
       Entry { reference, event: :sale, account, records }

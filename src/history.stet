@@ -1,8 +1,10 @@
 // What the journal's nights say about one sale. The audit is proved against this, which looks at
 // every entry and forgets nothing.
-import ./accounts { Account }
+import time { Date }
+import ./accounts { Account, records_due, reversal_of }
 import ./nights { Entry, Night, Sheet }
-import ./terms { Hotel, Reference }
+import ./tariff { Tariff }
+import ./terms { Hotel, Rates, Reference }
 
 pub type Sale = (Hotel, Reference)
 
@@ -20,3 +22,47 @@ pub spec fn entries_of(nights: [Night], sale: Sale) -> [Entry] {
 
 // A sale's account after these entries of its own, or none if it hasn't been sold.
 pub spec fn account_after(entries: [Entry]) -> Account? { entries.last()?.account }
+
+// Whether an entry that's made on `date` is right for a sale whose account was `known`.
+pub spec fn follows(
+  known: Account?,
+  entry: Entry,
+  hotel: Hotel,
+  date: Date,
+  tariff: Tariff,
+) -> Bool {
+  rates = tariff.rates.on(hotel, date) else return false
+  match entry.event {
+    :sale => known is none
+      and Account.open(date, entry.account.item, hotel, tariff) returns opened
+      and exports(opened, entry, date, rates)
+    :later_night =>
+      known is some(account) and is_due(account, date) and exports(account, entry, date, rates)
+    :cancellation => known is some(account) and cancels(account, entry)
+  }
+}
+
+pub spec fn is_due(known: Account?, date: Date) -> Bool {
+  known is some(account) and account.pending.any(piece => piece.night <= date)
+}
+
+pub spec fn exports(account: Account, entry: Entry, date: Date, rates: Rates) -> Bool {
+  is_same_sale(account, entry.account)
+    and not account.is_canceled
+    and not entry.account.is_canceled
+    and entry.records == records_due(account.pending, date, rates)
+    and entry.account.exported == account.exported + entry.records
+    and entry.account.pending == account.pending.filter(piece => piece.night > date)
+}
+
+pub spec fn cancels(account: Account, entry: Entry) -> Bool {
+  is_same_sale(account, entry.account)
+    and not account.is_canceled
+    and entry.account.is_canceled
+    and entry.records == reversal_of(account.exported)
+    and entry.account.exported == account.exported
+}
+
+pub spec fn is_same_sale(a: Account, b: Account) -> Bool {
+  a.sold_on == b.sold_on and a.item == b.item
+}

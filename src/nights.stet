@@ -23,16 +23,15 @@ pub fn Night.was_made_from(self, postings: [Posting]) -> Bool {
   @sheets.flat_map(sheet => sheet.postings()) == postings.sorted_by(posting => posting.hotel)
 }
 
-fn Sheet.postings(self) -> List<Posting> {
-  @entries.filter_map(entry => match entry.event {
-    :sale => Posting {
-      hotel: @hotel,
-      reference: entry.reference,
-      action: :sell(entry.account.item),
-    }
-    :cancellation => Posting { hotel: @hotel, reference: entry.reference, action: :cancel }
+fn Sheet.postings(self) -> List<Posting> { @entries.filter_map(entry => entry.posting(@hotel)) }
+
+// The posting that this entry of a hotel's was made for.
+pub fn Entry.posting(self, hotel: Hotel) -> Posting? {
+  match @event {
+    :sale => Posting { hotel, reference: @reference, action: :sell(@account.item) }
+    :cancellation => Posting { hotel, reference: @reference, action: :cancel }
     :later_night => none
-  })
+  }
 }
 
 pub spec fn details_of(entries: [Entry]) -> [Detail] {
