@@ -1,7 +1,11 @@
 // The night audit, which turns a night's postings and the stays in progress into its records.
+part audit_proofs
+
 import time { Date }
 import ./accounts { Account }
-import ./history { Sale, account_after, entries_in, entries_of, follows, is_due }
+import ./history {
+  Sale, account_after, all_follow, carries_on, entries_in, entries_of, entries_on, follows, is_due,
+}
 import ./nights { Entry, Night, Sheet }
 import ./postings { Posting }
 import ./tariff { Tariff }
@@ -84,13 +88,20 @@ pub fn Audit.recall(edit self, earlier: Night) {
 }
 
 pub fn Audit.close(take self, tariff: Tariff) -> Night {
-  var sheets = Map<Hotel, Sheet>()
-  for hotel in tariff.rates.hotels() {
-    if tariff.rates.on(hotel, @date) is some(rates) { sheets[hotel] = Sheet { hotel, rates } }
+  claim if succeeds { result.date == @date }
+  claim if succeeds {
+    every sale: Sale { carries_on(@recalled, result, sale, tariff) }
   }
+
+  spec opening = @accounts
+  var sheets = blank_sheets(@date, tariff)
 
   // Postings come first, so that a stay that's canceled tonight doesn't export tonight's pieces.
   for posting in @postings {
+    invariant has_rates(sheets, @date, tariff)
+    invariant is_in_step(sheets, @accounts, opening, @recalled, @date, tariff)
+
+    spec before = (sheets, @accounts)
     Posting { hotel, reference, .. } = posting
     edit sheet = sheets.get(hotel) else fail Refused { hotel, reference, reason: :no_rates }
     entry = post(edit @accounts, posting, @date, sheet.rates, tariff) catch e {
@@ -102,19 +113,63 @@ pub fn Audit.close(take self, tariff: Tariff) -> Night {
       fail Refused { hotel, reference, reason }
     }
 
+    spec added = entry
     sheet.entries.push(entry)
+    proof stays_in_step(
+      before.0, before.1, sheets, @accounts, hotel, added, opening, @recalled, @date, tariff,
+    )
   }
 
-  for key in @accounts.keys().sorted() {
+  sales = @accounts.keys().sorted()
+  for i, key in sales {
+    invariant has_rates(sheets, @date, tariff)
+    invariant is_in_step(sheets, @accounts, opening, @recalled, @date, tariff)
+    invariant every sale: Sale {
+      if is_due(@accounts.get(sale), @date) { sales[i..].has(sale) }
+    }
+
+    spec before = (sheets, @accounts)
     (hotel, reference) = key
     edit account = @accounts.get(key) else panic("the key is from this map")
     if not account.pending.any(piece => piece.night <= @date) { continue }
     edit sheet = sheets.get(hotel) else fail Refused { hotel, reference, reason: :no_rates }
     records = account.export_due(@date, sheet.rates)
-    sheet.entries.push(Entry { reference, event: :later_night, account, records })
+    entry = Entry { reference, event: :later_night, account, records }
+    spec added = entry
+    sheet.entries.push(entry)
+    proof stays_in_step(
+      before.0, before.1, sheets, @accounts, hotel, added, opening, @recalled, @date, tariff,
+    )
+  }
+
+  prove every sale: Sale {
+    entries_in(sheets.values(), sale) == entries_so_far(sheets, sale)
+  } by {
+    one_sheet_has_all(sheets, sale)
   }
 
   Night { date: @date, sheets: sheets.values() }
+}
+
+fn blank_sheets(date: Date, tariff: Tariff) -> Map<Hotel, Sheet> {
+  claim has_rates(result, date, tariff)
+  claim every _, sheet in result { sheet.entries.is_empty() }
+
+  var sheets = Map<Hotel, Sheet>()
+  hotels = tariff.rates.hotels()
+  for i, hotel in hotels {
+    invariant every each, sheet in sheets {
+      sheet.hotel == each
+        and sheet.entries.is_empty()
+        and tariff.rates.on(each, date) == sheet.rates
+    }
+
+    invariant every each in hotels[..i] { sheets.has(each) or tariff.rates.on(each, date) is none }
+
+    if tariff.rates.on(hotel, date) is some(rates) { sheets[hotel] = Sheet { hotel, rates } }
+  }
+
+  sheets
 }
 
 // A sale needs an unused reference and its list prices, and a cancellation a sale that stands.

@@ -23,6 +23,28 @@ pub spec fn entries_of(nights: [Night], sale: Sale) -> [Entry] {
 // A sale's account after these entries of its own, or none if it hasn't been sold.
 pub spec fn account_after(entries: [Entry]) -> Account? { entries.last()?.account }
 
+// A night's entries for a sale follow from the earlier nights', and leave no piece that's due.
+pub spec fn carries_on(earlier: [Night], night: Night, sale: Sale, tariff: Tariff) -> Bool {
+  known = account_after(entries_of(earlier, sale))
+  tonight = entries_in(night.sheets, sale)
+  all_follow(known, tonight, sale.0, night.date, tariff)
+    and not is_due(account_after(tonight) else known, night.date)
+}
+
+// Each of a sale's entries tonight follows from the one before, and the first from `known`.
+pub spec fn all_follow(
+  known: Account?,
+  entries: [Entry],
+  hotel: Hotel,
+  date: Date,
+  tariff: Tariff,
+) -> Bool {
+  entry = entries.last() else return true
+  earlier = entries[..entries.size - 1]
+  all_follow(known, earlier, hotel, date, tariff)
+    and follows(account_after(earlier) else known, entry, hotel, date, tariff)
+}
+
 // Whether an entry that's made on `date` is right for a sale whose account was `known`.
 pub spec fn follows(
   known: Account?,
@@ -31,6 +53,8 @@ pub spec fn follows(
   date: Date,
   tariff: Tariff,
 ) -> Bool {
+  opaque
+
   rates = tariff.rates.on(hotel, date) else return false
   match entry.event {
     :sale => known is none

@@ -49,7 +49,11 @@ pub fn Schedule.on<T: Copy>(self, hotel: Hotel, night: Date) -> T? {
   in_force(try @periods.get(hotel), night)?.value
 }
 
-pub fn Schedule.hotels(self) -> List<Hotel> { @periods.keys().sorted() }
+pub fn Schedule.hotels(self) -> List<Hotel> {
+  claim every hotel: Hotel { result.has(hotel) == @periods.has(hotel) }
+
+  @periods.keys().sorted()
+}
 
 fn in_force<T: Copy>(periods: [Period<T>], night: Date) -> Period<T>? {
   periods.filter(period => period.start <= night).max_by(period => period.start)
