@@ -4,7 +4,8 @@ part audit_proofs
 import time { Date }
 import ./accounts { Account }
 import ./history {
-  Sale, account_after, all_follow, carries_on, entries_in, entries_of, entries_on, follows, is_due,
+  Sale, account_after, all_follow, carries_on, entries_in, entries_of, entries_on, follows,
+  has_postings, is_due,
 }
 import ./nights { Entry, Night, Sheet }
 import ./postings { Posting }
@@ -93,11 +94,28 @@ pub fn Audit.close(take self, tariff: Tariff) -> Night {
     every sale: Sale { carries_on(@recalled, result, sale, tariff) }
   }
 
+  // Each hotel that has rates has one sheet, with an entry for each of its postings, in order.
+  claim if succeeds {
+    every hotel: Hotel {
+      result.sheets.any(sheet => sheet.hotel == hotel)
+        == (tariff.rates.on(hotel, @date) is not none)
+    }
+  }
+
+  claim if succeeds {
+    every i, sheet in result.sheets {
+      tariff.rates.on(sheet.hotel, @date) == sheet.rates
+        and has_postings(sheet, @postings)
+        and every earlier in result.sheets[..i] { earlier.hotel != sheet.hotel }
+    }
+  }
+
   spec opening = @accounts
   var sheets = blank_sheets(@date, tariff)
 
   // Postings come first, so that a stay that's canceled tonight doesn't export tonight's pieces.
-  for posting in @postings {
+  for i, posting in @postings {
+    invariant every _, each in sheets { has_postings(each, @postings[..i]) }
     invariant has_rates(sheets, @date, tariff)
     invariant is_in_step(sheets, @accounts, opening, @recalled, @date, tariff)
 
@@ -122,6 +140,7 @@ pub fn Audit.close(take self, tariff: Tariff) -> Night {
 
   sales = @accounts.keys().sorted()
   for i, key in sales {
+    invariant every _, each in sheets { has_postings(each, @postings) }
     invariant has_rates(sheets, @date, tariff)
     invariant is_in_step(sheets, @accounts, opening, @recalled, @date, tariff)
     invariant every sale: Sale {

@@ -3,6 +3,7 @@
 import time { Date }
 import ./accounts { Account, records_due, reversal_of }
 import ./nights { Entry, Night, Sheet }
+import ./postings { Posting }
 import ./tariff { Tariff }
 import ./terms { Hotel, Rates, Reference }
 
@@ -89,4 +90,10 @@ pub spec fn cancels(account: Account, entry: Entry) -> Bool {
 
 pub spec fn is_same_sale(a: Account, b: Account) -> Bool {
   a.sold_on == b.sold_on and a.item == b.item
+}
+
+// Apart from later nights, the sheet's entries are those of its hotel's postings, in order.
+pub spec fn has_postings(sheet: Sheet, postings: [Posting]) -> Bool {
+  sheet.entries.filter_map(entry => entry.posting(sheet.hotel))
+    == postings.filter(posting => posting.hotel == sheet.hotel)
 }
