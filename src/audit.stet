@@ -2,6 +2,7 @@
 part audit_proofs
 
 import time { Date }
+import ./acceptance { can_close, can_post, is_valid, status_after, status_of }
 import ./accounts { Account }
 import ./history {
   Sale, account_after, all_follow, carries_on, entries_in, entries_of, entries_on, follows,
@@ -89,6 +90,7 @@ pub fn Audit.recall(edit self, earlier: Night) {
 }
 
 pub fn Audit.close(take self, tariff: Tariff) -> Night {
+  claim succeeds == can_close(@recalled, @postings, @date, tariff)
   claim if succeeds { result.date == @date }
   claim if succeeds {
     every sale: Sale { carries_on(@recalled, result, sale, tariff) }
@@ -115,12 +117,23 @@ pub fn Audit.close(take self, tariff: Tariff) -> Night {
 
   // Postings come first, so that a stay that's canceled tonight doesn't export tonight's pieces.
   for i, posting in @postings {
+    invariant every done in 0..i {
+      is_valid(@recalled, @postings[..done], @postings[done], @date, tariff)
+    }
+
+    invariant every sale in @mentioned {
+      status_of(@accounts.get(sale)) == status_after(@recalled, @postings[..i], sale)
+    }
+
     invariant every _, each in sheets { has_postings(each, @postings[..i]) }
     invariant has_rates(sheets, @date, tariff)
     invariant is_in_step(sheets, @accounts, opening, @recalled, @date, tariff)
 
     spec before = (sheets, @accounts)
     Posting { hotel, reference, .. } = posting
+    prove is_valid(@recalled, @postings[..i], posting, @date, tariff)
+      == (sheets.has(hotel)
+        and can_post(status_of(@accounts.get((hotel, reference))), posting, @date, tariff))
     edit sheet = sheets.get(hotel) else fail Refused { hotel, reference, reason: :no_rates }
     entry = post(edit @accounts, posting, @date, sheet.rates, tariff) catch e {
       reason: Reason = match e {
@@ -191,16 +204,6 @@ fn blank_sheets(date: Date, tariff: Tariff) -> Map<Hotel, Sheet> {
   sheets
 }
 
-// A sale needs an unused reference and its list prices, and a cancellation a sale that stands.
-spec fn can_post(known: Account?, posting: Posting, date: Date, tariff: Tariff) -> Bool {
-  match posting.action {
-    :sell(:single(_, _)) => known is none
-    :sell(:package(package)) =>
-      known is none and accounts.is_priced(package, date, posting.hotel, tariff)
-    :cancel => known is some(account) and not account.is_canceled
-  }
-}
-
 fn post(
   edit known: Map<Sale, Account>,
   posting: Posting,
@@ -209,7 +212,7 @@ fn post(
   tariff: Tariff,
 ) -> Entry {
   spec sale = (posting.hotel, posting.reference)
-  claim succeeds == can_post((old known).get(sale), posting, date, tariff)
+  claim succeeds == can_post(status_of((old known).get(sale)), posting, date, tariff)
   claim if succeeds and tariff.rates.on(posting.hotel, date) == rates {
     follows((old known).get(sale), result, posting.hotel, date, tariff)
   }
