@@ -4,6 +4,7 @@ import time { Date }
 import ./accounts { Account, records_due, reversal_of }
 import ./nights { Entry, Night, Sheet }
 import ./postings { Posting }
+import ./records { Piece, Record }
 import ./tariff { Tariff }
 import ./terms { Hotel, Rates, Reference }
 
@@ -57,13 +58,21 @@ pub spec fn follows(
   opaque
 
   rates = tariff.rates.on(hotel, date) else return false
-  match entry.event {
-    :sale => known is none
+  if entry.account.is_canceled != (entry.event is :cancellation) { return false }
+  match (entry.event, known) {
+    (:sale, none) => entry.account.sold_on == date
+      and entry.account.exported == entry.records
       and Account.open(date, entry.account.item, hotel, tariff) returns opened
-      and exports(opened, entry, date, rates)
-    :later_night =>
-      known is some(account) and is_due(account, date) and exports(account, entry, date, rates)
-    :cancellation => known is some(account) and cancels(account, entry)
+      and exports(opened.pending, entry, date, rates)
+    (:later_night, some(account)) => is_same_sale(account, entry.account)
+      and is_due(account, date)
+      and entry.account.exported == account.exported + entry.records
+      and exports(account.pending, entry, date, rates)
+    (:cancellation, some(account)) => is_same_sale(account, entry.account)
+      and not account.is_canceled
+      and entry.account.exported == account.exported
+      and entry.records == reversal_of(account.exported)
+    else => false
   }
 }
 
@@ -71,21 +80,10 @@ pub spec fn is_due(known: Account?, date: Date) -> Bool {
   known is some(account) and account.pending.any(piece => piece.night <= date)
 }
 
-pub spec fn exports(account: Account, entry: Entry, date: Date, rates: Rates) -> Bool {
-  is_same_sale(account, entry.account)
-    and not account.is_canceled
-    and not entry.account.is_canceled
-    and entry.records == records_due(account.pending, date, rates)
-    and entry.account.exported == account.exported + entry.records
-    and entry.account.pending == account.pending.filter(piece => piece.night > date)
-}
-
-pub spec fn cancels(account: Account, entry: Entry) -> Bool {
-  is_same_sale(account, entry.account)
-    and not account.is_canceled
-    and entry.account.is_canceled
-    and entry.records == reversal_of(account.exported)
-    and entry.account.exported == account.exported
+// The entry has the records of the pieces that are due, and leaves the others waiting.
+pub spec fn exports(pieces: [Piece], entry: Entry, date: Date, rates: Rates) -> Bool {
+  entry.records == records_due(pieces, date, rates)
+    and entry.account.pending == pieces.filter(piece => piece.night > date)
 }
 
 pub spec fn is_same_sale(a: Account, b: Account) -> Bool {
@@ -96,4 +94,84 @@ pub spec fn is_same_sale(a: Account, b: Account) -> Bool {
 pub spec fn has_postings(sheet: Sheet, postings: [Posting]) -> Bool {
   sheet.entries.filter_map(entry => entry.posting(sheet.hotel))
     == postings.filter(posting => posting.hotel == sheet.hotel)
+}
+
+// What the controllers have had of one sale, after any number of nights that `Audit.close` made one
+// after another. Each night may have had other rates and prices.
+pub proof fn every_cent_goes_out_once(journal: [Night], tariffs: [Tariff], sale: Sale) {
+  require tariffs.size == journal.size
+  require every i, night in journal { carries_on(journal[..i], night, sale, tariffs[i]) }
+
+  spec entries = entries_of(journal, sale)
+  spec sent = entries.flat_map(entry => entry.records)
+  claim is_accounted_for(entries)
+  claim if account_after(entries) is some(account) {
+    if account.is_canceled {
+      sent.sum(record => record.gross) == 0 and sent.sum(record => record.vat) == 0
+    } else {
+      sent.sum(record => record.gross) + account.pending.sum(piece => piece.gross)
+        == entries[0].account.item.price()
+    }
+  }
+
+  claim if journal.last() is some(latest) { not is_due(account_after(entries), latest.date) }
+
+  if account_after(entries) is some(account) { reversal_leaves_nothing(account.exported) }
+  if journal.last() is some(latest) {
+    count = journal.size - 1
+    every_cent_goes_out_once(journal[..count], tariffs[..count], sale)
+    stays_accounted_for(
+      entries_of(journal[..count], sale),
+      entries_in(latest.sheets, sale),
+      sale.0,
+      latest.date,
+      tariffs[count],
+    )
+  }
+}
+
+// A sale's entries have its exported records once each, and then their reversal if it's canceled.
+pub spec fn is_accounted_for(entries: [Entry]) -> Bool {
+  account = account_after(entries) else return true
+  reversal = if account.is_canceled { reversal_of(account.exported) } else { [] }
+  entries.flat_map(entry => entry.records) == account.exported + reversal
+    and account.item == entries[0].account.item
+}
+
+proof fn stays_accounted_for(
+  earlier: [Entry],
+  tonight: [Entry],
+  hotel: Hotel,
+  date: Date,
+  tariff: Tariff,
+) {
+  require is_accounted_for(earlier),
+    all_follow(account_after(earlier), tonight, hotel, date, tariff)
+  claim is_accounted_for(earlier + tonight)
+
+  if tonight.last() is some(entry) {
+    above = tonight[..tonight.size - 1]
+    stays_accounted_for(earlier, above, hotel, date, tariff)
+    one_more_is_accounted_for(earlier + above, entry, hotel, date, tariff)
+  }
+}
+
+proof fn one_more_is_accounted_for(
+  earlier: [Entry],
+  entry: Entry,
+  hotel: Hotel,
+  date: Date,
+  tariff: Tariff,
+) {
+  require is_accounted_for(earlier), follows(account_after(earlier), entry, hotel, date, tariff)
+  claim is_accounted_for(earlier + [entry])
+
+  prove if entry.event is :sale {
+    earlier.is_empty() and entry.account.exported == entry.records
+  }
+}
+
+proof fn reversal_leaves_nothing(records: [Record]) {
+  claim (records + reversal_of(records)).sum(record => record.gross) == 0
+  claim (records + reversal_of(records)).sum(record => record.vat) == 0
 }
