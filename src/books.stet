@@ -9,13 +9,22 @@
 import bytes { Bytes }
 import crc
 import io
-import time { Date }
+import time { Date, epoch_day }
 import ./batch { Batch }
 import ./nights { Night }
 import ./terms { Hotel }
 
-// It holds the folder's lock. `dates` are the journal's nights, oldest first, with no gaps.
-pub type Books { folder: Path, lock: io.Lock, dates: List<Date>, unfinished: Date? }
+// It holds the folder's lock. `dates` are the journal's nights, oldest first.
+pub type Books {
+  folder: Path,
+  lock: io.Lock,
+  pub readonly dates: List<Date>,
+  pub readonly unfinished: Date?,
+}
+  // No night is missing between two others.
+  claim every i in 1..@dates.size {
+    if @dates[i - 1].plus_days(1) is some(next) { @dates[i] == next }
+  }
 
 pub type Problem =
   | missing_page(Date)
@@ -67,6 +76,7 @@ pub fn Books.file(self, date: Date, hotel: Hotel) -> List<u8> { io.read(@file_pa
 
 pub fn Books.night(self, date: Date) -> Night {
   require @has(date)
+  claim if succeeds { result.date == date }
 
   saved = io.read(@page_path(date, @is_finished(date)))
   page = decode_page(saved) else fail Problem.damaged_page(date)
@@ -75,8 +85,16 @@ pub fn Books.night(self, date: Date) -> Night {
   take page.night
 }
 
+pub spec fn Books.is_next(self, date: Date) -> Bool {
+  @unfinished is none
+    and if @dates.last() is some(latest) { epoch_day(date) == epoch_day(latest) + 1 }
+}
+
 // The nights that `date` follows on from. It fails unless that date is the next to go out.
 pub fn Books.dates_before(self, date: Date) -> [Date] {
+  claim succeeds == @is_next(date)
+  claim if succeeds { result == @dates }
+
   if @unfinished is some(earlier) { fail Problem.unfinished(earlier) }
   if @dates.last() is some(latest) and latest.plus_days(1) != date {
     fail Problem.out_of_turn(latest)
@@ -87,6 +105,8 @@ pub fn Books.dates_before(self, date: Date) -> [Date] {
 
 // Enters the night in the journal, unless it's already there, and writes its files.
 pub fn Books.export(take self, batch: Batch) {
+  proved require @has(batch.night.date) or @is_next(batch.night.date)
+
   date = batch.night.date
   is_new = not @has(date)
   unfinished_path = @page_path(date, is_finished: false)

@@ -39,6 +39,15 @@ Export is cli.Cli {
 
 Reconcile is cli.Cli { books as "--books FOLDER" }
 
+// A night that's in the journal goes out as it's saved there, and any other as the audit closed it.
+claim before Books.export(books, batch) {
+  if books.has(batch.night.date) {
+    last Books.night returned saved and saved == batch.night
+  } else {
+    last new_night returned closed and closed == batch.night
+  }
+}
+
 data Refusal { message: Text }
 
 fn export(date: Date, options: Export) -> Text {
@@ -67,6 +76,8 @@ fn export(date: Date, options: Export) -> Text {
 }
 
 fn exported_night(books: Books, date: Date, postings: [Posting]) -> Night {
+  claim if succeeds { result.date == date }
+
   night = books.night(date)
   if not night.was_made_from(postings) {
     fail Refusal { message: "{date} was already exported, with other postings" }
@@ -76,8 +87,25 @@ fn exported_night(books: Books, date: Date, postings: [Posting]) -> Night {
 }
 
 fn new_night(books: Books, date: Date, take postings: List<Posting>, tariff: Tariff) -> Night {
+  // The audit is told of every night in the journal, once and in order, before it closes this one.
+  claim before Audit.recall(_, earlier) { last Books.night returned read and read == earlier }
+  claim before Audit.close(audit, used) {
+    audit.recalled.map(night => night.date) == books.dates
+      and audit.date == date
+      and audit.postings == postings
+      and identical(used, tariff)
+  }
+
+  claim if succeeds { last Audit.close returned closed and closed == result }
+  claim if succeeds { result.date == date and books.is_next(date) }
+
   var audit = Audit(date, postings)
-  for earlier in books.dates_before(date) { audit.recall(books.night(earlier)) }
+  for i, earlier in books.dates_before(date) {
+    invariant audit.recalled.map(night => night.date) == books.dates[..i]
+
+    audit.recall(books.night(earlier))
+  }
+
   night = audit.close(tariff)
   if night.sheets.is_empty() {
     fail Refusal { message: "no hotel has VAT rates for {date}" }
