@@ -24,6 +24,11 @@ pub data Unreconciled { hotel: Hotel, reason: Text }
 
 pub fn Batch.new(take night: Night) -> Batch {
   claim if succeeds { result.night == night }
+  claim if succeeds {
+    every i, sheet in night.sheets {
+      reconcile(sheet, night.date, result.files[i].contents) returned _
+    }
+  }
 
   var files = List<HotelFile>(), reports = List<Text>()
   for done, sheet in night.sheets {

@@ -107,6 +107,22 @@ pub fn Books.dates_before(self, date: Date) -> [Date] {
 pub fn Books.export(take self, batch: Batch) {
   proved require @has(batch.night.date) or @is_next(batch.night.date)
 
+  // A new night's page is saved first, and never again. All else that's saved is the batch's files.
+  claim before io.save(path, contents, durable) {
+    durable
+      and if @has(batch.night.date) or io.save returned _ {
+        any file in batch.files {
+          path == @file_path(batch.night.date, file.hotel) and contents == file.contents
+        }
+      } else {
+        path == @page_path(batch.night.date, false) and decode_page(contents)?.night == batch.night
+      }
+  }
+
+  // The night isn't finished until all of its files are saved.
+  claim before io.rename(_, _, _) { @has_saved(batch) }
+  claim if succeeds { @has_saved(batch) }
+
   date = batch.night.date
   is_new = not @has(date)
   unfinished_path = @page_path(date, is_finished: false)
@@ -125,6 +141,12 @@ pub fn Books.export(take self, batch: Batch) {
   }
 }
 
+spec fn Books.has_saved(self, batch: Batch) -> Bool {
+  every file in batch.files {
+    io.save(@file_path(batch.night.date, file.hotel), file.contents) returned _
+  }
+}
+
 fn Books.file_path(self, date: Date, hotel: Hotel) -> Path { "{@folder}/{date}/{hotel}.rev" }
 
 fn Books.page_path(self, date: Date, is_finished: Bool) -> Path {
@@ -137,6 +159,8 @@ fn Books.page_path(self, date: Date, is_finished: Bool) -> Path {
 
 // A checksum comes first, since a damaged amount would otherwise be reversed as if it had gone out.
 fn encode_page(page: Page) -> List<u8> {
+  claim decode_page(result) == page
+
   body = bytes.encode(page)
   concat([crc.crc32(0, body).be_bytes(), body])
 }

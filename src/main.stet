@@ -48,6 +48,8 @@ claim before Books.export(books, batch) {
   }
 }
 
+claim never uses files except [files.read, io.lock, io.make_folders, Books.export]
+
 data Refusal { message: Text }
 
 fn export(date: Date, options: Export) -> Text {
