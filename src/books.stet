@@ -21,14 +21,13 @@ pub type Books {
   pub readonly dates: List<Date>,
   pub readonly unfinished: Date?,
 }
-  // No night is missing between two others.
-  claim every i in 1..@dates.size {
-    if @dates[i - 1].plus_days(1) is some(next) { @dates[i] == next }
-  }
+  // No night is there twice, or is missing between two others.
+  claim every i in 1..@dates.size { @dates[i - 1].plus_days(1) == @dates[i] }
 
 pub type Problem =
   | missing_page(Date)
   | damaged_page(Date)
+  | repeated_page(Date)
   | unfinished(Date)
   | out_of_turn(latest: Date)
 
@@ -37,6 +36,7 @@ pub Problem is Shown {
     match self {
       :missing_page(date) => "the journal has lost {date}, so restore it from a backup"
       :damaged_page(date) => "the journal for {date} is damaged, so restore it from a backup"
+      :repeated_page(date) => "the journal has {date} twice, as finished and as unfinished"
       :unfinished(date) => "the export of {date} didn't finish, so run it again"
       :out_of_turn(latest) => "nights go out one after another, and the latest is {latest}"
     }
@@ -54,9 +54,9 @@ pub fn Books.open(folder: Path) -> Books {
   names = io.list_names("{folder}/journal") catch io.Error { reason: :missing, .. } { [] }
   dates = names.filter_map(name => Date.parse(name.trim_suffix(unfinished_suffix)))
   for i in 1..dates.size {
-    if dates[i - 1].plus_days(1) is some(next) and next != dates[i] {
-      fail Problem.missing_page(next)
-    }
+    if dates[i] == dates[i - 1] { fail Problem.repeated_page(dates[i]) }
+    next = dates[i - 1].plus_days(1) else panic("the names are sorted, so a later date follows")
+    if next != dates[i] { fail Problem.missing_page(next) }
   }
 
   for name in io.list_names(folder) {

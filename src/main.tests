@@ -180,13 +180,27 @@ test "a night that's lost from the journal is noticed" with scenarios {
   })
 }
 
+test "a night that's in the journal twice is named, and isn't taken for a lost one" with scenarios {
+  with_tool(() => {
+    export_night(8, [stay])
+    write_file("books/journal/2027-01-08.unfinished", journal_page(8))
+    expect try_export(9, [])
+      == refused("the journal has 2027-01-08 twice, as finished and as unfinished")
+    remove_file("books/journal/2027-01-08.unfinished")
+    export_night(9, [])
+  })
+}
+
+fn journal_page(day: Int) -> List<u8> {
+  read_file_bytes("books/journal/{january(day)}") else panic("it was exported")
+}
+
 test "a night whose files weren't all written holds up the next, and keeps its first rates"
     with scenarios {
   with_tool(() => {
     export_night(8, [charge])
     first_details = details(8)
-    page = read_file_bytes("books/journal/2027-01-08") else panic("it was exported")
-    write_file("books/journal/2027-01-08.unfinished", page)
+    write_file("books/journal/2027-01-08.unfinished", journal_page(8))
     remove_file("books/journal/2027-01-08")
     remove_file("books/2027-01-08/LIS1.rev")
     write_file("rates", rates_csv.replace("13", "23"))
