@@ -86,3 +86,26 @@ test "an ordinary charge that differs from the old writer's doesn't reconcile" {
   expect mismatch(sheet, sheet.file(january(8)))
     == "nothing explains why F-1 differs from the old writer's line"
 }
+
+test "an ordinary charge doesn't reconcile if the old writer's bytes differ only in a zero's sign" {
+  sheet = close_nights([["LIS1,F-1,meal,-0.01,,,,"]])[0].sheets[1]
+  file = sheet.file(january(8))
+  Legacy.write.answer_next(file.replace(`J000000}`, `J000000{`).into_bytes())
+  expect mismatch(sheet, file) == "nothing explains why F-1 differs from the old writer's line"
+}
+
+test "a header that isn't the old writer's doesn't reconcile" {
+  sheet = close_nights([[charge]])[0].sheets[1]
+  file = sheet.file(january(8))
+  Legacy.write.answer_next(file.replace("HLIS1  ", "H  LIS1").into_bytes())
+  expect mismatch(sheet, file) == "the header isn't the old writer's"
+}
+
+test "a cent of revenue or VAT that no difference accounts for doesn't reconcile" {
+  sheet = close_nights([[stay]])[0].sheets[1]
+  Legacy.read_detail.answer_next(
+    each(Sum { gross: 300.01, vat: 16.98 }, Sum { gross: 300, vat: 16.99 })
+  )
+  expect mismatch(sheet, sheet.file(january(8)))
+    == "the differences don't add up to the change from the old writer's total"
+}
