@@ -78,3 +78,29 @@ test "a night knows which postings it was made from" {
   changed = each(postings_csv(9, rows[..2]), postings_csv(9, rows).replace("106", "107"))
   expect not night.was_made_from(read_postings(changed, january(9)))
 }
+
+test "a night's postings may be given again in any order that keeps each hotel's own" {
+  rows: List<Str> = ["LIS1,F-1,room,106,,,,", "FNC1,F-1,room,106,,,,", stay, "FNC1,F-1,cancel,,,,,"]
+  postings = read_postings(postings_csv(8, rows), january(8))
+  night = close_nights([rows])[0]
+  order = List.filled_by(each(3..=5), _ => each(0..4))
+  expect night.was_made_from(order.map(i => postings[i]))
+    == (order.filter(i => i % 2 == 0) == [0, 2] and order.filter(i => i % 2 == 1) == [1, 3])
+}
+
+test "stays in progress follow the postings in order of reference, as others end around them" {
+  lengths = [each(1..=4), each(1..=4), each(1..=4), each(1..=4)]
+  sales = ["LIS1,P-2", "FNC1,P-2", "LIS1,P-1", "FNC1,P-1"]
+  sold = List.filled_by(4, i => "{sales[i]},package,300,{lengths[i]},,,")
+  third = close_nights([sold.map(row => row[..]), [], ["LIS1,Z-1,room,106,,,,"]])[2]
+  expected = [
+    ("FNC1,P-1", lengths[3]),
+    ("FNC1,P-2", lengths[1]),
+    ("LIS1,Z-1", 3),
+    ("LIS1,P-1", lengths[2]),
+    ("LIS1,P-2", lengths[0]),
+  ]
+  expect third.sheets.flat_map(
+    sheet => sheet.entries.map(entry => "{sheet.hotel},{entry.reference}")
+  ) == expected.filter(((_, last_night)) => last_night >= 3).map(((sale, _)) => Text(sale))
+}

@@ -191,6 +191,16 @@ test "a night that's in the journal twice is named, and isn't taken for a lost o
   })
 }
 
+test "another night's page is never taken for this one's" with scenarios {
+  with_tool(() => {
+    export_night(8, [stay])
+    export_night(9, [])
+    write_file("books/journal/2027-01-09", journal_page(8))
+    expect try_export(10, [])
+      == refused("the journal for 2027-01-09 is damaged, so restore it from a backup")
+  })
+}
+
 fn journal_page(day: Int) -> List<u8> {
   read_file_bytes("books/journal/{january(day)}") else panic("it was exported")
 }
