@@ -70,7 +70,6 @@ proof fn stays_in_step(
 
   claim is_in_step(next_sheets, next_known, opening, recalled, date, tariff)
 
-  prove entries_so_far(next_sheets, sale) == entries_so_far(sheets, sale) + [entry]
   prove every other: Sale {
     other == sale or entries_so_far(next_sheets, other) == entries_so_far(sheets, other)
   }

@@ -165,10 +165,6 @@ proof fn one_more_is_accounted_for(
 ) {
   require is_accounted_for(earlier), follows(account_after(earlier), entry, hotel, date, tariff)
   claim is_accounted_for(earlier + [entry])
-
-  prove if entry.event is :sale {
-    earlier.is_empty() and entry.account.exported == entry.records
-  }
 }
 
 proof fn reversal_leaves_nothing(records: [Record]) {

@@ -102,11 +102,7 @@ fn new_night(books: Books, date: Date, take postings: List<Posting>, tariff: Tar
   claim if succeeds { result.date == date and books.is_next(date) }
 
   var audit = Audit(date, postings)
-  for i, earlier in books.dates_before(date) {
-    invariant audit.recalled.map(night => night.date) == books.dates[..i]
-
-    audit.recall(books.night(earlier))
-  }
+  for earlier in books.dates_before(date) { audit.recall(books.night(earlier)) }
 
   night = audit.close(tariff)
   if night.sheets.is_empty() {

@@ -48,11 +48,9 @@ pub fn Sheet.file(self, date: Date) -> Text {
 
   var writer = Writer(@hotel, date)
   for i, entry in @entries {
-    invariant writer.hotel == @hotel and writer.night == date
     invariant writer.written == details_of(@entries[..i])
 
     for j, record in entry.records {
-      invariant writer.hotel == @hotel and writer.night == date
       invariant writer.written
         == details_of(@entries[..i])
           + entry.records[..j].map(done => Detail { reference: entry.reference, record: done })

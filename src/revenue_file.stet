@@ -52,7 +52,6 @@ pub fn Writer.finish(take self) -> Text {
   gross = amount_field(@total.gross, 13, @total.gross < 0)
   vat = amount_field(@total.vat, 13, @total.vat < 0)
   trailer = line("T{@details.zero_pad(6)}{gross}{vat}")
-  prove layout.is_trailer(trailer, @written)
   take @text + trailer
 }
 
@@ -116,14 +115,6 @@ proof fn number_fits(number: Int, width: Int) {
   claim zero_padded(number, width).is_ascii()
 
   number_reads_back(number, width)
-  digits_fit(number, width)
-}
-
-proof fn digits_fit(number: Int, width: Int) {
-  require 1 <= width, 0 <= number < 10.power(width)
-  claim decimal(number).size <= width
-
-  if number >= 10 { digits_fit(number / 10, width - 1) }
 }
 
 // `pad_end` counts characters, and a field's width is in bytes.
