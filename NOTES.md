@@ -44,6 +44,8 @@ SPEC.md is a brief, so these are decisions that the owner should confirm.
   if the postings differ. A late posting goes in a later night, with that night's date.
 - A night's folder may be moved away once it's delivered. A lost or damaged journal stops new exports,
   except that losing its latest nights can only be noticed while their folders are still there.
+- A journal that has a night as both finished and unfinished, as a restored backup may, stops both
+  commands until one of the two is removed.
 - A hotel's code is 1 to 6 capitals or digits, and a reference is 1 to 12 ASCII characters with no spaces.
 - The limits are 999,999,999.99 for a posting, 0.01 to 999,999.99 for a list price, 99.99% for a rate,
   999 nights, 99,999 each of rooms, meals and spa visits in a package, and 999,999 records in a file.

@@ -46,24 +46,54 @@ legacy/ has the old writer and reader, and legacy/revfile.h describes the files.
 open questions and the finer rules.
 
 ## How far it's checked
-**Proved,** for every input, of the calls that return:
-- A package's pieces add up to its price. None is negative, or as much as a cent from its exact share
-  by list price. Working out what each night includes, and finding its prices, is only tested.
-- Until a sale is canceled, its exported records and its waiting pieces add up to its price.
-- A cancellation's records are the sale's exported records, with the same nights, categories and
-  rates, and with the gross and VAT negated. It can't happen twice, and nothing is exported after it.
-  Finding the sale in the journal is only tested.
-- A piece's VAT is right to the nearest cent for the rate that it's given. Its records add up to its
-  gross and its VAT, and there's just one unless it's too large for a field.
+**Proved,** for every input, of the calls that return. The proofs begin once the CSV files and the
+journal have been read, and end at the calls that save.
 
-**Checked on every export,** before any file or journal entry is saved:
+Dividing and taxing (src/accounts.stet, packages.stet, records.stet and tariff.stet):
+- A package has one piece for each night and category that it includes, with its meals and spa visits
+  spread evenly. The pieces add up to its price. None is negative, or as much as a cent from its exact
+  share by that hotel's list prices for each night. Which piece gets a spare cent is only tested.
+- A single charge is one piece, for tonight and in its own category.
+- A piece's records have its night and category, and the hotel's rate for that category on the night
+  that they go out. They add up to its gross, and to its VAT at the nearest cent. There's just one
+  unless it's too large for a field.
+- The rates and prices in force are those of the hotel's latest row that has begun.
+
+From night to night (src/history.stet and acceptance.stet):
+- A new night directly follows the journal's latest, and is worked out from all of the journal's
+  nights, in order and with no gap. Noticing that its first or latest nights were lost is only tested.
+- Each posting is entered once, for its own hotel. Every piece that's due goes out, and none early.
+- A cancellation's records are the sale's exported records, with the same nights, categories and
+  rates, and with the gross and VAT negated.
+- Over any number of nights, and any changes of rates and prices, nothing is exported or reversed
+  twice. A sale's records and waiting pieces add up to its price, and a canceled sale's records add up
+  to no revenue and no VAT. That supposes that the journal holds what earlier runs saved. A page's
+  bytes are proved to read back as its night, but keeping them safe on disk is only tested.
+- The audit refuses a night just if it reuses a reference, cancels a sale that's unknown or already
+  canceled, lacks a rate or a price that it needs, or has a stay that runs past the year 9999. That
+  the rest of the command accepts a good night is only tested.
+
+The files (src/layout.stet and books.stet):
+- Every line is 45 bytes, with its CR LF, and each field reads back as its value. That includes an
+  amount's sign character, and the negative zero of a refund with no VAT.
+- Each hotel that has rates gets a file with its header, each of its records once and in order, and a
+  trailer with their count and totals.
+- Every file is reconciled first, and a new night's journal page is saved before any of its files.
+  That page is never saved again, and the night isn't marked finished until all its files are saved.
+- "Reads back" means by src/layout.stet, which restates legacy/revfile.h. That the C code agrees
+  with it is only tested.
+
+**Checked on every export,** before any file or journal entry is saved. The checks themselves are only
+tested.
 - The old reader accepts each file, and finds the intended count and totals for each category.
 - Each ordinary charge has the bytes that the old writer gives it. Every other difference has a known
   cause, and the differences add up to the gap between the two files' totals.
 
-**Only tested:** the C code, reading the inputs, choosing the rates, turning records into bytes, the
-report's words and the journal. The tests compare generated files with the real C writer's and with a
-plain model, and try kills, power cuts, disk faults, damaged files and two runs at once.
+**Only tested,** besides what's named above: the C code, reading the options and the CSV files, the
+files' names, the order of hotels and of stays in progress, comparing a repeated night's postings, the
+`reconcile` command, and the words of the report and of refusals. The tests compare generated files
+with the real C writer's and with a plain model, and try kills, power cuts, disk faults, damaged files
+and two runs at once.
 
 Each export reads the whole journal. After a year of 5,000 postings a night, that was 240 MB and a run
 took 0.6 s. A night of 999,999 postings took 2.5 s and 1 GB of memory.

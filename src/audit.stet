@@ -92,6 +92,8 @@ pub fn Audit.recall(edit self, earlier: Night) {
 pub fn Audit.close(take self, tariff: Tariff) -> Night {
   claim succeeds == can_close(@recalled, @postings, @date, tariff)
   claim if succeeds { result.date == @date }
+
+  // Every piece that's due goes out, and nothing goes out or is reversed a second time.
   claim if succeeds {
     every sale: Sale { carries_on(@recalled, result, sale, tariff) }
   }

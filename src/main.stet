@@ -103,7 +103,6 @@ fn new_night(books: Books, date: Date, take postings: List<Posting>, tariff: Tar
 
   var audit = Audit(date, postings)
   for earlier in books.dates_before(date) { audit.recall(books.night(earlier)) }
-
   night = audit.close(tariff)
   if night.sheets.is_empty() {
     fail Refusal { message: "no hotel has VAT rates for {date}" }
