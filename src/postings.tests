@@ -53,3 +53,7 @@ test "a reference that its field can't hold is refused" {
     january(8),
   ) fails BadInput(bad) and bad.message.starts_with("reference: ")
 }
+
+test "twelve thousand euros, as it's written in Portugal, isn't read as twelve" {
+  expect problem("room,12.000,,,,") == "amount: must be a number with at most 2 decimal places"
+}
