@@ -29,6 +29,7 @@ is refused or doesn't reconcile, and 2 for a wrong option or a file that can't b
 
 ## The inputs
 They're CSV with a header row, as in demo/. Amounts are euros with VAT included, such as 28.50.
+A number has at most two decimal places and no mark for thousands, so 12.000 is refused.
 
 | File | Columns |
 |-|-|

@@ -35,7 +35,7 @@ data Row is csv.Csv {
 
 pub fn read_postings(text: Str, night: Date) -> List<Posting> {
   var postings = List<Posting>()
-  each_row<Row>(text, row => {
+  each_row<Row>(text, ["amount"], row => {
     if row.night != night {
       fail BadRow { reason: "the posting is for {row.night}, not {night}" }
     }

@@ -59,6 +59,8 @@ fn in_force<T: Copy>(periods: [Period<T>], night: Date) -> Period<T>? {
   periods.filter(period => period.start <= night).max_by(period => period.start)
 }
 
+const category_columns: [Str] = ["room", "meal", "spa"]
+
 data RateRow is csv.Csv { hotel: Hotel, since: Date, room: Rate, meal: Rate, spa: Rate }
 
 data PriceRow is csv.Csv {
@@ -71,7 +73,7 @@ data PriceRow is csv.Csv {
 
 pub fn read_rates(text: Str) -> Schedule<Rates> {
   var rates = Schedule<Rates> {}
-  each_row<RateRow>(text, row => {
+  each_row<RateRow>(text, category_columns, row => {
     rates.add(row.hotel, row.since, Rates { room: row.room, meal: row.meal, spa: row.spa })
   })
 
@@ -80,7 +82,7 @@ pub fn read_rates(text: Str) -> Schedule<Rates> {
 
 pub fn read_prices(text: Str) -> Schedule<Prices> {
   var prices = Schedule<Prices> {}
-  each_row<PriceRow>(text, row => {
+  each_row<PriceRow>(text, category_columns, row => {
     prices.add(row.hotel, row.since, Prices { room: row.room, meal: row.meal, spa: row.spa })
   })
 
