@@ -1,6 +1,6 @@
 import ./nights { Night }
-import ./samples { close_nights, january }
-import ./terms { Euros }
+import ./samples { close_nights, january, mainland }
+import ./terms { Euros, Rates }
 
 // Reconciles LIS1 on the last of these nights.
 fn reconciled(nightly_rows: [List<Str>]) -> Reconciliation {
@@ -108,4 +108,33 @@ test "a cent of revenue or VAT that no difference accounts for doesn't reconcile
   )
   expect mismatch(sheet, sheet.file(january(8)))
     == "the differences don't add up to the change from the old writer's total"
+}
+
+test "a canceled package's difference isn't blamed on a rate that the old writer doesn't use" {
+  night = close_nights([[stay], [cancel]])[1]
+  sheet = Sheet { ..night.sheets[1], rates: Rates { ..mainland, spa: 25 } }
+  [difference] = reconcile(sheet, night.date, sheet.file(night.date)).differences
+    else panic("expected one difference")
+  expect (difference.change.gross, difference.change.vat, difference.explanations.join("\n"))
+    == only_difference([[stay], [cancel]])
+}
+
+test "VAT that's too large for a field is explained" {
+  expect only_difference([["LIS1,F-1,spa,615000,,,,"]])
+    == (
+      600_000,
+      100_000,
+      "615000.00 is too large for one field. The old writer keeps only 15000.00.\n"
+        + "VAT of 115000.00 is too large for one field. The old writer keeps only 15000.00.",
+    )
+}
+
+test "the old writer isn't said to have booked all of a package that was too large for it" {
+  expect only_difference([["LIS1,F-1,package,106000,2,,,"], []])
+    == (
+      53_000,
+      3000,
+      "A package of 106000.00 has room 53000.00 tonight, and 0.00 on later nights. "
+        + "The old writer booked it on 2027-01-08, without the digits that didn't fit.",
+    )
 }
