@@ -1,8 +1,8 @@
 // Says why an entry's lines aren't the ones that the old writer writes.
 import ./legacy { OldCategory, OldPosting }
 import ./nights { Entry }
-import ./records { field_limit, total }
-import ./terms { Category, Rate, Rates, Sum }
+import ./records { field_limit, total, vat_in }
+import ./terms { Category, Euros, Rate, Rates, Sum }
 
 // What the old writer would have been sent. It hears nothing of a package's later nights.
 pub fn old_posting(entry: Entry) -> OldPosting? {
@@ -28,6 +28,7 @@ pub type Cause =
   | later_night
   | package_reversed
   | too_large
+  | vat_too_large(Euros)
   | rate_changed(category: Category, first: Rate, tonight: Rate)
 
 // The known causes that apply to an entry. If there's none, its bytes have to be the old writer's.
@@ -43,12 +44,17 @@ pub fn causes(entry: Entry, rates: Rates) -> List<Cause> {
     found.push(if entry.event is :sale { :package_divided } else { :package_reversed })
   }
 
-  if entry.account.item.price().abs() > field_limit { found.push(:too_large) }
+  // The old writer taxes a whole package as a room, so no other rate affects its line.
+  category: Category = if entry.account.item is :single(own, _) { own } else { :room }
+  tonight = rates.of(category)
+  price = entry.account.item.price()
+  old_vat = vat_in(price, tonight).abs()
+  if price.abs() > field_limit { found.push(:too_large) }
+  if old_vat > field_limit { found.push(:vat_too_large(old_vat)) }
   if entry.event is :cancellation {
     for record in entry.records {
-      tonight = rates.of(record.category)
-      if record.rate != tonight {
-        found.push_unique(:rate_changed(record.category, record.rate, tonight))
+      if record.category == category and record.rate != tonight {
+        found.push_unique(:rate_changed(category, record.rate, tonight))
       }
     }
   }
@@ -64,14 +70,19 @@ pub fn Cause.explain(self, entry: Entry, old_line: Sum) -> Text {
     :package_divided =>
       "A package of {price} has {by_category(entry)} tonight, and {later} on later nights. "
         + "The old writer books it all tonight as a room."
-    :later_night =>
-      "A package of {price} has {by_category(entry)} tonight, and {later} on later nights. "
-        + "The old writer booked it all on {entry.account.sold_on}."
+    :later_night => "A package of {price} has {by_category(entry)} tonight, and {later} on later nights. "
+      + if price > field_limit {
+        "The old writer booked it on {entry.account.sold_on}, without the digits that didn't fit."
+      } else {
+        "The old writer booked it all on {entry.account.sold_on}."
+      }
     :package_reversed =>
       "A canceled package of {price} reverses what was exported: {by_category(entry)}. "
         + "The old writer reverses the whole price as a room."
     :too_large =>
       "{price.abs()} is too large for one field. The old writer keeps only {old_line.gross.abs()}."
+    :vat_too_large(vat) =>
+      "VAT of {vat} is too large for one field. The old writer keeps only {old_line.vat.abs()}."
     :rate_changed(category, first, tonight) => "The {category.name} VAT is reversed at {first}%, as first exported. Tonight's rate is {tonight}%, "
       + "and the old writer uses only tonight's rates."
   }

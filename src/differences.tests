@@ -4,7 +4,6 @@ import ./nights { Night }
 import ./packages { Package, PackagePrice }
 import ./postings { Action, Item, Posting }
 import ./reconciliation { Reconciliation, reconcile }
-import ./records { vat_in }
 import ./samples { january, prices_csv }
 import ./tariff { Tariff, read_prices, read_rates }
 import ./terms { Amount }
