@@ -1,7 +1,7 @@
 // These tests run the real main on a simulated machine.
 import server/scenarios {
-  CommandResult, check_all_or_nothing, check_concurrent, read_file, read_file_bytes, remove_file,
-  run_command, write_file,
+  CommandResult, check_all_or_nothing, check_concurrent, main_host, read_file, read_file_bytes,
+  remove_file, run_command, write_file,
 }
 import ./model { Model, parse_detail }
 import ./samples { january, postings_csv, prices_csv, rates_csv }
@@ -177,6 +177,25 @@ test "a night that's lost from the journal is noticed" with scenarios {
     lost = january(each(8..=10))
     remove_file("books/journal/{lost}")
     expect try_export(11, []) == refused("the journal has lost {lost}, so restore it from a backup")
+  })
+}
+
+// Takes a night's folder away, as is allowed once its files are delivered.
+fn deliver(day: Int) {
+  folder = "books/{january(day)}"
+  for hotel in ["FNC1", "LIS1"] { remove_file("{folder}/{hotel}.rev") }
+  main_host().edit_disk(disk => { _ = disk.folders.swap_remove(folder) })
+}
+
+test "a delivered night isn't exported anew after an older journal is restored" with scenarios {
+  with_tool(() => {
+    export_night(8, [])
+    export_night(9, [charge])
+    deliver(9)
+    remove_file("books/journal/2027-01-09")
+    write_file("rates", rates_csv.replace("13", "23"))
+    expect try_export(9, [charge])
+      == refused("the journal has lost 2027-01-09, so restore it from a backup")
   })
 }
 
