@@ -199,6 +199,31 @@ test "a delivered night isn't exported anew after an older journal is restored" 
   })
 }
 
+test "nothing goes out once any nights are lost from the journal, whichever were delivered"
+    with scenarios {
+  with_tool(() => {
+    for day in 8..=10 { export_night(day, []) }
+    var lost = List<Int>()
+    for day in 8..=10 {
+      if each(false, true) { deliver(day) }
+      if each(false, true) { lost.push(day) }
+    }
+
+    for day in lost { remove_file("books/journal/{january(day)}") }
+    for day in 8..=11 {
+      result = try_export(day, [])
+      if lost.is_empty() {
+        expect result.exit_code == 0
+      } else {
+        expect lost.any(
+          gone => result
+            == refused("the journal has lost {january(gone)}, so restore it from a backup")
+        )
+      }
+    }
+  })
+}
+
 test "a night that's in the journal twice is named, and isn't taken for a lost one" with scenarios {
   with_tool(() => {
     export_night(8, [stay])
