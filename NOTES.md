@@ -43,7 +43,8 @@ SPEC.md is a brief, so these are decisions that the owner should confirm.
 - Exporting a night again rewrites its first bytes, whatever the rates and prices are now. It's refused
   if the postings differ. A late posting goes in a later night, with that night's date.
 - A night's folder may be moved away once it's delivered. A lost or damaged journal stops new exports,
-  except that losing its latest nights can only be noticed while their folders are still there.
+  and so does one that's restored from before the latest night. That's noticed as long as the night's
+  folder or the file `latest` is still there.
 - A journal that has a night as both finished and unfinished, as a restored backup may, stops both
   commands until one of the two is removed.
 - A hotel's code is 1 to 6 capitals or digits, and a reference is 1 to 12 ASCII characters with no spaces.

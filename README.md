@@ -27,6 +27,10 @@ Export every night in turn, even one with no postings. If a run is interrupted, 
 the folder's journal/, which is what cancellations are reversed from. The exit code is 1 if something
 is refused or doesn't reconcile, and 2 for a wrong option or a file that can't be read or written.
 
+Leave the folder's file `latest` in place, even when you restore the journal. It stops exports if the
+backup is too old. If there's no newer one, move `latest` and the lost nights' folders away, export
+those nights again from their first inputs, and compare the files with the ones that were delivered.
+
 ## The inputs
 They're CSV with a header row, as in demo/. Amounts are euros with VAT included, such as 28.50.
 A number has at most two decimal places and no mark for thousands, so 12.000 is refused.
@@ -79,8 +83,9 @@ The files (src/layout.stet and books.stet):
   amount's sign character, and the negative zero of a refund with no VAT.
 - Each hotel that has rates gets a file with its header, each of its records once and in order, and a
   trailer with their count and totals.
-- Every file is reconciled first, and a new night's journal page is saved before any of its files.
-  That page is never saved again, and the night isn't marked finished until all its files are saved.
+- Every file is reconciled first. A new night's journal page, and its date in `latest`, are saved
+  before any of its files. That page is never saved again, and the night isn't marked finished until
+  all its files are saved.
 - "Reads back" means by src/layout.stet, which restates legacy/revfile.h. That the C code agrees
   with it is only tested.
 

@@ -3,6 +3,7 @@
 //     2027-01-08/LIS1.rev            one hotel's file for one night
 //     journal/2027-01-08             that night's entries, which never change
 //     journal/2027-01-09.unfinished  a night that's decided, but whose files may not all be written
+//     latest                         the latest night's date, which outlasts a loss of the journal
 //
 // A night is in the journal before any of its files exists, so no record can go out and then be
 // forgotten or worked out differently.
@@ -28,6 +29,7 @@ pub type Problem =
   | missing_page(Date)
   | damaged_page(Date)
   | repeated_page(Date)
+  | damaged_latest
   | unfinished(Date)
   | out_of_turn(latest: Date)
 
@@ -37,6 +39,7 @@ pub Problem is Shown {
       :missing_page(date) => "the journal has lost {date}, so restore it from a backup"
       :damaged_page(date) => "the journal for {date} is damaged, so restore it from a backup"
       :repeated_page(date) => "the journal has {date} twice, as finished and as unfinished"
+      :damaged_latest => "the file named latest has to hold the date of the latest night exported"
       :unfinished(date) => "the export of {date} didn't finish, so run it again"
       :out_of_turn(latest) => "nights go out one after another, and the latest is {latest}"
     }
@@ -59,13 +62,24 @@ pub fn Books.open(folder: Path) -> Books {
     if next != dates[i] { fail Problem.missing_page(next) }
   }
 
-  for name in io.list_names(folder) {
-    if Date.parse(name) is some(date) and not dates.has(date) { fail Problem.missing_page(date) }
+  for date in dates_gone_out(folder) {
+    if not dates.has(date) { fail Problem.missing_page(date) }
   }
 
   unfinished =
     names.filter_map(name => Date.parse(try name.strip_suffix(unfinished_suffix))).first()
   Books { folder, lock, dates, unfinished }
+}
+
+// The nights that are known to have gone out, without asking the journal.
+fn dates_gone_out(folder: Path) -> List<Date> {
+  undelivered = io.list_names(folder).filter_map(name => Date.parse(name))
+  noted = io.read(latest_path(folder)) catch io.Error { reason: :missing, .. } {
+    return undelivered
+  }
+
+  latest = Date.parse(noted.trim()) else fail Problem.damaged_latest
+  undelivered + [latest]
 }
 
 pub fn Books.has(self, date: Date) -> Bool { @dates.has(date) }
@@ -107,13 +121,16 @@ pub fn Books.dates_before(self, date: Date) -> [Date] {
 pub fn Books.export(take self, batch: Batch) {
   proved require @has(batch.night.date) or @is_next(batch.night.date)
 
-  // A new night's page is saved first, and never again. All else that's saved is the batch's files.
+  // A new night's page is saved first, and never again. All else that's saved is the latest night's
+  // date, and then the batch's files.
   claim before io.save(path, contents, durable) {
     durable
       and if @has(batch.night.date) or io.save returned _ {
-        any file in batch.files {
-          path == @file_path(batch.night.date, file.hotel) and contents == file.contents
-        }
+        @notes_latest(batch, path, contents)
+          or (any io.save(noted_at, noted, _) returned _ { @notes_latest(batch, noted_at, noted) })
+            and any file in batch.files {
+              path == @file_path(batch.night.date, file.hotel) and contents == file.contents
+            }
       } else {
         path == @page_path(batch.night.date, false) and decode_page(contents)?.night == batch.night
       }
@@ -134,6 +151,8 @@ pub fn Books.export(take self, batch: Batch) {
     io.sync("{@folder}/journal")  // An earlier run may have been killed before it did this.
   }
 
+  latest = if is_new { date } else { @dates[@dates.size - 1] }
+  io.save(latest_path(@folder), "{latest}")
   io.make_folders("{@folder}/{date}")
   for file in batch.files { io.save(@file_path(date, file.hotel), file.contents) }
   if not @is_finished(date) {
@@ -141,11 +160,19 @@ pub fn Books.export(take self, batch: Batch) {
   }
 }
 
+spec fn Books.notes_latest(self, batch: Batch, path: Path, contents: [u8]) -> Bool {
+  path == latest_path(@folder)
+    and Date.parse(contents)
+      == if @has(batch.night.date) { @dates.last() } else { batch.night.date }
+}
+
 spec fn Books.has_saved(self, batch: Batch) -> Bool {
   every file in batch.files {
     io.save(@file_path(batch.night.date, file.hotel), file.contents) returned _
   }
 }
+
+fn latest_path(folder: Path) -> Path { "{folder}/latest" }
 
 fn Books.file_path(self, date: Date, hotel: Hotel) -> Path { "{@folder}/{date}/{hotel}.rev" }
 

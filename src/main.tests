@@ -203,17 +203,21 @@ test "nothing goes out once any nights are lost from the journal, whichever were
     with scenarios {
   with_tool(() => {
     for day in 8..=10 { export_night(day, []) }
-    var lost = List<Int>()
+    var delivered = List<Int>(), lost = List<Int>()
     for day in 8..=10 {
-      if each(false, true) { deliver(day) }
+      if each(false, true) { delivered.push(day) }
       if each(false, true) { lost.push(day) }
     }
 
+    for day in delivered { deliver(day) }
     for day in lost { remove_file("books/journal/{january(day)}") }
+    only_starts_later = (lost == [8] or lost == [8, 9]) and lost.all(day => delivered.has(day))
     for day in 8..=11 {
       result = try_export(day, [])
       if lost.is_empty() {
         expect result.exit_code == 0
+      } else if only_starts_later and lost.has(day) {
+        expect result == refused("nights go out one after another, and the latest is 2027-01-10")
       } else {
         expect lost.any(
           gone => result
@@ -221,6 +225,17 @@ test "nothing goes out once any nights are lost from the journal, whichever were
         )
       }
     }
+  })
+}
+
+test "the latest night's date may be missing, but not damaged, and never goes back" with scenarios {
+  with_tool(() => {
+    for day in 8..=9 { export_night(day, []) }
+    write_file("books/latest", each("", "2027-01"))
+    expect try_export(10, [])
+      == refused("the file named latest has to hold the date of the latest night exported")
+    remove_file("books/latest")
+    expect try_export(8, []).exit_code == 0 and read_file("books/latest") == "2027-01-09"
   })
 }
 
