@@ -97,6 +97,14 @@ test "a night that's exported again gets its first bytes, and can't get other po
   })
 }
 
+test "a night is exported again even if the rates can no longer be read" with scenarios {
+  with_tool(() => {
+    first = try_export(8, [charge])
+    write_file("rates", "")
+    expect try_export(8, [charge]).stdout == first.stdout
+  })
+}
+
 test "no night can be skipped or added before the first" with scenarios {
   with_tool(() => {
     export_night(8, [stay])
