@@ -105,6 +105,23 @@ test "a night is exported again even if the rates can no longer be read" with sc
   })
 }
 
+test "whatever has become of the rates and prices, a night is exported again as it first was" (
+  rates: List<u8>?,
+  prices: List<u8>?,
+) with scenarios {
+  with_tool(() => {
+    first = try_export(8, [charge, stay])
+    first_details = details(8)
+    remove_file("books/2027-01-08/LIS1.rev")
+    for (name, now) in [("rates", rates), ("prices", prices)] {
+      if now is some(contents) { write_file(name, contents) } else { remove_file(name) }
+    }
+
+    again = try_export(8, [charge, stay])
+    expect again.exit_code == 0 and again.stdout == first.stdout and details(8) == first_details
+  })
+}
+
 test "no night can be skipped or added before the first" with scenarios {
   with_tool(() => {
     export_night(8, [stay])
