@@ -54,18 +54,13 @@ data Refusal { message: Text }
 
 fn export(date: Date, options: Export) -> Text {
   postings = read_table(options.postings, text => read_postings(text, date))
-  tariff = Tariff {
-    rates: read_table(options.rates, read_rates),
-    prices: read_table(options.prices, read_prices),
-  }
-
   io.make_folders(options.books.path())
   books = Books.open(options.books.path())
   is_repeat = books.has(date)
   night = if is_repeat {
     exported_night(books, date, postings)
   } else {
-    new_night(books, date, postings, tariff)
+    new_night(books, date, postings, read_tariff(options))
   }
 
   batch = Batch(night)
@@ -117,6 +112,13 @@ fn reconcile(date: Date, options: Reconcile) -> Text {
   books.night(date).sheets
     .map(sheet => batch.report_on(sheet, date, books.file(date, sheet.hotel)))
     .join("\n")
+}
+
+fn read_tariff(options: Export) -> Tariff {
+  Tariff {
+    rates: read_table(options.rates, read_rates),
+    prices: read_table(options.prices, read_prices),
+  }
 }
 
 fn read_table<T: Owned>(file: cli.File, read: fn(Str) -> T fails rows.BadInput) -> T {
