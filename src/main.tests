@@ -294,8 +294,7 @@ test "a night whose files weren't all written holds up the next, and keeps its f
   with_tool(() => {
     export_night(8, [charge])
     first_details = details(8)
-    write_file("books/journal/2027-01-08.unfinished", journal_page(8))
-    remove_file("books/journal/2027-01-08")
+    unfinish(8)
     remove_file("books/2027-01-08/LIS1.rev")
     write_file("rates", rates_csv.replace("13", "23"))
 
@@ -303,6 +302,21 @@ test "a night whose files weren't all written holds up the next, and keeps its f
     expect try_export(8, [charge]).exit_code == 0
     expect details(8) == first_details
     export_night(9, [])
+  })
+}
+
+// Leaves a night's page as it is before all of its files are written.
+fn unfinish(day: Int) {
+  write_file("books/journal/{january(day)}.unfinished", journal_page(day))
+  remove_file("books/journal/{january(day)}")
+}
+
+test "an unfinished night can be finished when an earlier one is unfinished too" with scenarios {
+  with_tool(() => {
+    for day in 8..=9 { export_night(day, []) }
+    for day in 8..=9 { unfinish(day) }
+    expect try_export(9, []).stderr
+      == "revenue: 2027-01-09 was exported before, and is written again unchanged\n"
   })
 }
 
