@@ -320,6 +320,29 @@ test "an unfinished night can be finished when an earlier one is unfinished too"
   })
 }
 
+test "whichever nights are unfinished, they're finished in any order before the next"
+    with scenarios {
+  with_tool(() => {
+    for day in 8..=10 { export_night(day, []) }
+    var waiting = List<Int>()
+    for day in 8..=10 {
+      if each(false, true) { waiting.push(day) }
+    }
+
+    for day in waiting { unfinish(day) }
+    while waiting.first() is some(earliest) {
+      expect try_export(11, [])
+        == refused("the export of {january(earliest)} didn't finish, so run it again")
+      day = waiting.remove(each(0..waiting.size))
+      expect run_command(reconcile_command(day)) == refused("{january(day)} hasn't been exported")
+      expect try_export(day, []).exit_code == 0
+      expect run_command(reconcile_command(day)).exit_code == 0
+    }
+
+    export_night(11, [])
+  })
+}
+
 test "whatever fails, a night is exported whole or can be run again" with scenarios {
   with_tool(() => {
     export_night(8, [stay])
