@@ -20,7 +20,7 @@ pub type Books {
   folder: Path,
   lock: io.Lock,
   pub readonly dates: List<Date>,
-  pub readonly unfinished: Date?,
+  pub readonly unfinished: List<Date>,
 }
   // No night is there twice, or is missing between two others.
   claim every i in 1..@dates.size { @dates[i - 1].plus_days(1) == @dates[i] }
@@ -66,8 +66,7 @@ pub fn Books.open(folder: Path) -> Books {
     if not dates.has(date) { fail Problem.missing_page(date) }
   }
 
-  unfinished =
-    names.filter_map(name => Date.parse(try name.strip_suffix(unfinished_suffix))).first()
+  unfinished = names.filter_map(name => Date.parse(try name.strip_suffix(unfinished_suffix)))
   Books { folder, lock, dates, unfinished }
 }
 
@@ -84,7 +83,7 @@ fn dates_gone_out(folder: Path) -> List<Date> {
 
 pub fn Books.has(self, date: Date) -> Bool { @dates.has(date) }
 
-pub fn Books.is_finished(self, date: Date) -> Bool { @has(date) and @unfinished != date }
+pub fn Books.is_finished(self, date: Date) -> Bool { @has(date) and not @unfinished.has(date) }
 
 pub fn Books.file(self, date: Date, hotel: Hotel) -> List<u8> { io.read(@file_path(date, hotel)) }
 
@@ -100,7 +99,7 @@ pub fn Books.night(self, date: Date) -> Night {
 }
 
 pub spec fn Books.is_next(self, date: Date) -> Bool {
-  @unfinished is none
+  @unfinished.is_empty()
     and if @dates.last() is some(latest) { epoch_day(date) == epoch_day(latest) + 1 }
 }
 
@@ -109,7 +108,7 @@ pub fn Books.dates_before(self, date: Date) -> [Date] {
   claim succeeds == @is_next(date)
   claim if succeeds { result == @dates }
 
-  if @unfinished is some(earlier) { fail Problem.unfinished(earlier) }
+  if @unfinished.first() is some(earlier) { fail Problem.unfinished(earlier) }
   if @dates.last() is some(latest) and latest.plus_days(1) != date {
     fail Problem.out_of_turn(latest)
   }
