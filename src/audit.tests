@@ -1,4 +1,6 @@
+import tasks
 import ./postings { read_postings }
+import ./rows { BadInput }
 import ./samples { close_nights, january, postings_csv }
 import ./tariff { read_prices, read_rates }
 
@@ -103,4 +105,17 @@ test "stays in progress follow the postings in order of reference, as others end
   expect third.sheets.flat_map(
     sheet => sheet.entries.map(entry => "{sheet.hotel},{entry.reference}")
   ) == expected.filter(((_, last_night)) => last_night >= 3).map(((sale, _)) => Text(sale))
+}
+
+// What comes of a night of these rows when there's room for a few full files, but no more.
+fn outcome_in_little_memory(rows: [Text]) -> Text {
+  tasks.isolated(limits: tasks.Limits { memory: 300 << 20 }, () => {
+    _ = close_nights([rows.map(row => row[..])]) catch BadInput(bad) { return bad.message }
+    "closed"
+  })
+}
+
+test "a small file of huge charges is refused before it fills the memory" {
+  expect outcome_in_little_memory(List.filled_by(10_000, i => "LIS1,F-{i},room,999999999.99,,,,"))
+    == "LIS1's sales and refunds come to more than a file can hold, on line 101"
 }
