@@ -119,3 +119,16 @@ test "a small file of huge charges is refused before it fills the memory" {
   expect outcome_in_little_memory(List.filled_by(10_000, i => "LIS1,F-{i},room,999999999.99,,,,"))
     == "LIS1's sales and refunds come to more than a file can hold, on line 101"
 }
+
+type Millions = Int where 1 <= it <= 999
+
+test "sales of any kind and size are closed or refused in little memory" (millions: Millions) {
+  amount = millions * 1_000_000
+  kinds = ["room,{amount},,,,", "spa,-{amount},,,,", "package,{amount},1,1,1,1"]
+  (even, odd) = each((0, 0), (1, 1), (2, 2), (0, 1))
+  rows = List.filled_by(10_000, i => "LIS1,F-{i},{kinds[if i % 2 == 0 { even } else { odd }]}")
+
+  // A file's 999,999 records hold just under 100,000 million.
+  outcome = outcome_in_little_memory(rows)
+  expect if millions < 10 { outcome == "closed" } else { outcome.contains("than a file can hold") }
+}
