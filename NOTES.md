@@ -50,3 +50,5 @@ SPEC.md is a brief, so these are decisions that the owner should confirm.
 - A hotel's code is 1 to 6 capitals or digits, and a reference is 1 to 12 ASCII characters with no spaces.
 - The limits are 999,999,999.99 for a posting, 0.01 to 999,999.99 for a list price, 99.99% for a rate,
   999 nights, 99,999 each of rooms, meals and spa visits in a package, and 999,999 records in a file.
+  A hotel's sales and refunds in one night, counted without their signs and with packages in full,
+  can't come to more than those records hold, which is 99,999,890,000.01.

@@ -2,8 +2,10 @@
 import csv
 import time { Date }
 import ./packages { Count, Nights, Package, PackagePrice, Rooms }
+import ./records { field_limit }
+import ./revenue_file { max_details }
 import ./rows { BadRow, each_row }
-import ./terms { Amount, Category, Hotel, Reference }
+import ./terms { Amount, Category, Euros, Hotel, Reference }
 
 pub type Item = single(Category, Amount) | package(Package)
 
@@ -33,14 +35,23 @@ data Row is csv.Csv {
   spa_visits: Count?,
 }
 
+// What a file's records can add up to. One posting can make thousands of them, so a night with more
+// is refused here, before they fill the memory.
+const file_capacity: Euros = field_limit * max_details
+
 pub fn read_postings(text: Str, night: Date) -> List<Posting> {
-  var postings = List<Posting>()
+  var postings = List<Posting>(), volumes = Map<Hotel, Euros>()
   each_row<Row>(text, ["amount"], row => {
     if row.night != night {
       fail BadRow { reason: "the posting is for {row.night}, not {night}" }
     }
 
     postings.push(Posting { hotel: row.hotel, reference: row.reference, action: row.action() })
+    edit volume = volumes.get_or_insert(row.hotel, 0)
+    if row.amount is some(amount) { volume += amount.abs() }
+    if volume > file_capacity {
+      fail BadRow { reason: "{row.hotel}'s sales and refunds come to more than a file can hold" }
+    }
   })
 
   postings

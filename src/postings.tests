@@ -57,3 +57,15 @@ test "a reference that its field can't hold is refused" {
 test "twelve thousand euros, as it's written in Portugal, isn't read as twelve" {
   expect problem("room,12.000,,,,") == "amount: must be a number with at most 2 decimal places"
 }
+
+test "each hotel may sell as much as a full file holds, and not a cent more" {
+  rows = List.filled(99, "room,999999999.99") + [Text("room,999890001.00")]
+  full = ["LIS1", "FNC1"].flat_map(hotel => rows.map(row => "2027-01-08,{hotel},F-1,{row},,,,\n"))
+  expect read_postings(header + full.join(""), january(8)).size == 200
+  expect read_postings(
+    "{header}{full.join("")}2027-01-08,FNC1,F-1,spa,-0.01,,,,",
+    january(8),
+  ) fails BadInput {
+    message: "FNC1's sales and refunds come to more than a file can hold, on line 202",
+  }
+}
