@@ -61,13 +61,14 @@ Dividing and taxing (src/accounts.stet, packages.stet, records.stet and tariff.s
 - A single charge is one piece, for tonight and in its own category.
 - A piece's records have its night and category, and the hotel's rate for that category on the night
   that they go out. They add up to its gross, and to its VAT at the nearest cent. There's just one
-  unless it's too large for a field.
+  unless it's too large for a field, and each has the piece's sign.
 - The rates and prices in force are those of the hotel's latest row that has begun.
 
 From night to night (src/history.stet and acceptance.stet):
 - A new night directly follows the journal's latest, and is worked out from all of the journal's
   nights, in order and with no gap. Noticing that its first or latest nights were lost is only tested.
-- Each posting is entered once, for its own hotel. Every piece that's due goes out, and none early.
+- Each posting that was read is entered once, for its own hotel. Every piece that's due goes out, and
+  none early.
 - A cancellation's records are the sale's exported records, with the same nights, categories and
   rates, and with the gross and VAT negated.
 - Over any number of nights, and any changes of rates and prices, nothing is exported or reversed
@@ -80,12 +81,13 @@ From night to night (src/history.stet and acceptance.stet):
 
 The files (src/layout.stet and books.stet):
 - Every line is 45 bytes, with its CR LF, and each field reads back as its value. That includes an
-  amount's sign character, and the negative zero of a refund with no VAT.
+  amount's sign character, the negative zero of a refund with no VAT, and a trailer's positive zero.
 - Each hotel that has rates gets a file with its header, each of its records once and in order, and a
   trailer with their count and totals.
 - Every file is reconciled first. A new night's journal page, and its date in `latest`, are saved
   before any of its files. That page is never saved again, and the night isn't marked finished until
-  all its files are saved.
+  all its files are saved. An export removes nothing, moves no other night's page, and succeeds only
+  once the files are saved and the night is marked finished.
 - "Reads back" means by src/layout.stet, which restates legacy/revfile.h. That the C code agrees
   with it is only tested.
 

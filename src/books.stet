@@ -91,6 +91,12 @@ pub fn Books.night(self, date: Date) -> Night {
   require @has(date)
   claim if succeeds { result.date == date }
 
+  // It's the whole night, as its page has it.
+  claim if succeeds {
+    last io.read(@page_path(date, @is_finished(date))) returned contents
+      and decode_page(contents)?.night == result
+  }
+
   saved = io.read(@page_path(date, @is_finished(date)))
   page = decode_page(saved) else fail Problem.damaged_page(date)
   if page.night.date != date { fail Problem.damaged_page(date) }
@@ -138,6 +144,15 @@ pub fn Books.export(take self, batch: Batch) {
   // The night isn't finished until all of its files are saved.
   claim before io.rename(_, _, _) { @has_saved(batch) }
   claim if succeeds { @has_saved(batch) }
+  claim if succeeds { @is_finished(batch.night.date) or io.rename returned _ }
+
+  // Nothing is removed, and only this night's page is moved, so no other night is lost.
+  claim never uses files except [io.save, io.rename, io.make_folders, io.sync]
+  claim before io.rename(from, to, durable) {
+    durable
+      and from == @page_path(batch.night.date, false)
+      and to == @page_path(batch.night.date, true)
+  }
 
   date = batch.night.date
   is_new = not @has(date)

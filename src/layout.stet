@@ -66,10 +66,15 @@ pub spec fn is_header(line: [u8], hotel: [u8], night: Date) -> Bool {
 }
 
 pub spec fn is_trailer(line: [u8], details: [Detail]) -> Bool {
+  gross = details.sum(detail => detail.record.gross.units)
+  vat = details.sum(detail => detail.record.vat.units)
   is_line(line, 'T')
     and line[1..7].parse_digits(10) == details.size
-    and cents_in(line[7..20]) == details.sum(detail => detail.record.gross.units)
-    and cents_in(line[20..33]) == details.sum(detail => detail.record.vat.units)
+    and cents_in(line[7..20]) == gross
+    and cents_in(line[20..33]) == vat
+    // As in the old writer, each total has its own sign, and a zero is positive.
+    and is_minus(line[19]) == (gross < 0)
+    and is_minus(line[32]) == (vat < 0)
     and has_text(line[33..43], "")
 }
 

@@ -53,6 +53,20 @@ claim never uses files except [files.read, io.lock, io.make_folders, Books.expor
 data Refusal { message: Text }
 
 fn export(date: Date, options: Export) -> Text {
+  // A new night is made from all the postings, rates and prices that were read.
+  claim before new_night(_, night, posted, used) {
+    night == date
+      and last read_table<List<Posting>>(options.postings) returned read
+      and read == posted
+      and last read_tariff returned tariff
+      and identical(tariff, used)
+  }
+
+  // A report is only printed for the night that was asked for, once its files are saved.
+  claim if succeeds {
+    any Books.export(_, batch) returned _ { batch.night.date == date and batch.report == result }
+  }
+
   postings = read_table(options.postings, text => read_postings(text, date))
   io.make_folders(options.books.path())
   books = Books.open(options.books.path())

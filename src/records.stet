@@ -44,6 +44,9 @@ pub fn records_for(piece: Piece, rate: Rate) -> List<Record> {
   claim (result.size == 1) == (-99_999.99 <= piece.gross <= 99_999.99)
   claim every i in 0..result.size - 1 { result[i].gross.abs() == 99_999.99 }
 
+  // A split charge never shows as a refund, nor a refund as a charge, and it has no empty record.
+  claim every record in result { record.gross.units.sign() == piece.gross.units.sign() }
+
   // No VAT is moved from one record to another, beyond the cent that rounding once may take.
   claim every record in result { -0.01 <= record.vat - vat_in(record.gross, rate) <= 0.01 }
   claim never panics
