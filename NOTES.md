@@ -14,6 +14,16 @@ SPEC.md is a brief, so these are decisions that the owner should confirm.
   refused. It can be posted as a refund, which is taxed at tonight's rate, as the old writer would.
 - **Are three tax categories enough?** There are room, meal and spa, with one rate each for a hotel
   and night. Drinks that are taxed apart from meals have no category of their own.
+- **Should starting new books take an option?** Now any empty or missing `--books` folder starts them.
+  So a mistyped path, or a folder that's lost whole, gives files that reconcile but lack the stays in
+  progress. With an option such as `--first-night`, those would be refused.
+- **Should the rates and prices files be told apart?** They have the same columns, so if they're
+  swapped and every price is under 100, a room at 95.00 is taxed at 95%. The rates file is also accepted
+  as the prices. Other column names, or a list of the lawful rates, would stop both.
+- **Should `reconcile` refuse other files in a night's folder?** It reads only the files that were
+  exported, so it passes with a stray copy beside them, which the controllers might load too.
+- **Can the postings come with a count or a total?** A file that was cut off at the end of a line is
+  exported as if it were whole, and the night can't then be exported with the rest.
 
 ## Rules that must always hold
 1. A package's pieces add up to its price, to the cent.

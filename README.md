@@ -104,4 +104,5 @@ with the real C writer's and with a plain model, and try kills, power cuts, disk
 and two runs at once.
 
 Each export reads the whole journal. After a year of 5,000 postings a night, that was 240 MB and a run
-took 0.6 s. A night of 999,999 postings took 2.5 s and 1 GB of memory.
+took 0.6 s. A night of 999,999 postings took 2.5 s and 1 GB of memory. Each night's page has every stay
+in progress in full, so one stay of 999 nights with daily meals and spa visits adds about 27 MB.
