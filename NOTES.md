@@ -1,29 +1,7 @@
 # Notes
 
 ## Open questions
-SPEC.md is a brief, so these are decisions that the owner should confirm.
-
-- **Is this the controllers' record layout?** No sample file or old source was given. The layout, the
-  largest amount (99,999.99) and the old writer's habits were all made up here, in legacy/.
-- **Is a package divided in proportion to list prices?** It is here, with VAT included in both. Any
-  fixed split that a tax ruling sets for half or full board isn't applied.
-- **What does canceling a package in mid-stay mean?** Here it undoes the whole sale: the nights that
-  were exported are reversed, and the rest are never exported. What the guest still owes is posted
-  again under a new reference.
-- **How are sales from before the takeover canceled?** They aren't in the journal, so canceling one is
-  refused. It can be posted as a refund, which is taxed at tonight's rate, as the old writer would.
-- **Are three tax categories enough?** There are room, meal and spa, with one rate each for a hotel
-  and night. Drinks that are taxed apart from meals have no category of their own.
-- **Should starting new books take an option?** Now any empty or missing `--books` folder starts them.
-  So a mistyped path, or a folder that's lost whole, gives files that reconcile but lack the stays in
-  progress. With an option such as `--first-night`, those would be refused.
-- **Should the rates and prices files be told apart?** They have the same columns, so if they're
-  swapped and every price is under 100, a room at 95.00 is taxed at 95%. The rates file is also accepted
-  as the prices. Other column names, or a list of the lawful rates, would stop both.
-- **Should `reconcile` refuse other files in a night's folder?** It reads only the files that were
-  exported, so it passes with a stray copy beside them, which the controllers might load too.
-- **Can the postings come with a count or a total?** A file that was cut off at the end of a line is
-  exported as if it were whole, and the night can't then be exported with the rest.
+None.
 
 ## Rules that must always hold
 1. A package's pieces add up to its price, to the cent.
@@ -33,8 +11,16 @@ SPEC.md is a brief, so these are decisions that the owner should confirm.
 5. Nothing is exported or reversed twice, and no night is left out, even after a crash or a second run.
 6. No file goes out unless the old reader accepts it with the right totals, and every difference from
    the old writer has an explanation.
+7. No export starts new books unless it's given `--first-night`.
+8. A run that's refused for a missing or misplaced `--first-night`, a wrong rates or prices file or a
+   stray revenue file changes nothing in the books, and the corrected run then succeeds.
+9. An interrupted export, the first night's included, is finished by running the same command again,
+   and then reconciles.
 
 ## Other rules
+- The layout in legacy/ is the controllers' layout.
+- There are three tax categories: room, meal and spa, with one rate each for a hotel and night.
+- A package is divided in proportion to list prices, with VAT included in both.
 - A package is divided when it's sold, by the list prices then given for each of its nights. Each piece
   is taxed on its own night, at the rate given then.
 - Meals and spa visits are spread evenly over a stay, with any left over on the earliest nights.
@@ -43,13 +29,24 @@ SPEC.md is a brief, so these are decisions that the owner should confirm.
 - Half a cent of VAT rounds away from zero. A refund with no VAT has a negative zero, as the old writer's has.
 - A large amount becomes records of 99,999.99 and then a remainder. Its VAT is rounded once, on the
   whole, so one record's may be a cent from the VAT on that record alone.
+- `cancel` undoes the whole sale, also in mid-stay: the nights that were exported are reversed, and the
+  rest are never exported. What the guest still owes is posted again under a new reference.
+- A sale from before the takeover isn't in the journal, so it can't be canceled. It's undone by posting
+  a refund, which is taxed at tonight's rate.
 - A reversal goes in the file of the night of the cancellation, but keeps the date of the record that it
   reverses. A stay that was sold earlier and is canceled tonight doesn't export tonight's pieces.
 - A file has the postings' records in their order, and then stays in progress in order of reference.
 - Every hotel that has rates for a night gets a file, even an empty one.
 - A hotel can use a reference for only one sale, ever, even if that's canceled. Case matters.
 - One bad posting refuses the whole night, for all hotels. So does a posting dated another night.
-- A new books folder may start on any night. After that, only the next night is accepted.
+- Postings come with no count or total.
+- The rates file needs `room_vat`, `meal_vat` and `spa_vat`, and the prices file `room`, `meal` and `spa`.
+  Neither set of names stands in for the other. Any further columns are ignored.
+- New books may start on any night, with `--first-night`. After that, only the next night is accepted.
+- Books have started once their journal has a night, even an unfinished one. A folder that's empty, or
+  has only other things in it, hasn't started.
+- Started books accept `--first-night` only for their first night, and only if every page of their
+  journal is there and undamaged. They never need it.
 - Exporting a night again rewrites its first bytes, whatever the rates and prices are now. It's refused
   if the postings differ. A late posting goes in a later night, with that night's date.
 - A night's folder may be moved away once it's delivered. A lost or damaged journal stops new exports,
@@ -57,6 +54,9 @@ SPEC.md is a brief, so these are decisions that the owner should confirm.
   folder or the file `latest` is still there.
 - A journal that has a night as both finished and unfinished, as a restored backup may, stops both
   commands until one of the two is removed.
+- `reconcile` refuses a night whose folder has a name that ends in `.rev`, in any mix of capitals, and
+  wasn't exported for that night. That includes `lis1.rev`, a hidden file and a folder, but not what an
+  interrupted export left behind. It doesn't look inside subfolders. `export` ignores such names.
 - A hotel's code is 1 to 6 capitals or digits, and a reference is 1 to 12 ASCII characters with no spaces.
 - The limits are 999,999,999.99 for a posting, 0.01 to 999,999.99 for a list price, 99.99% for a rate,
   999 nights, 99,999 each of rooms, meals and spa visits in a package, and 999,999 records in a file.
