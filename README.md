@@ -37,8 +37,8 @@ A number has at most two decimal places and no mark for thousands, so 12.000 is 
 
 | File | Columns |
 |-|-|
-| rates | `hotel`, `since`, and the VAT percentages for `room`, `meal` and `spa`. A row holds until the hotel's next one. |
-| prices | The same, with the list price of one room night, meal and spa visit, or nothing if it isn't offered. |
+| rates | `hotel`, `since`, and the VAT percentages `room_vat`, `meal_vat` and `spa_vat`. A row holds until the hotel's next one. |
+| prices | `hotel`, `since`, and the list prices `room`, `meal` and `spa`, for one room night, meal and spa visit, or nothing if it isn't offered. Its rows hold in the same way. |
 | postings | `night`, `hotel`, `reference`, `kind`, `amount`, `nights`, `rooms`, `meals`, `spa_visits` |
 
 | Kind | Meaning |
@@ -46,6 +46,10 @@ A number has at most two decimal places and no mark for thousands, so 12.000 is 
 | `room`, `meal`, `spa` | A single-item charge of `amount`, which is negative for a refund. |
 | `package` | A stay that begins tonight and costs `amount`. It has `rooms` (1 if empty) on each of its `nights`, and `meals` and `spa_visits` (0 if empty) in all. |
 | `cancel` | Undoes the sale with this hotel and reference. |
+
+A rates file with the old header, `hotel,since,room,meal,spa`, is refused, since it could be the prices.
+Add `_vat` to those three names, as in `hotel,since,room_vat,meal_vat,spa_vat`, and leave its rows as
+they are.
 
 legacy/ has the old writer and reader, and legacy/revfile.h describes the files. NOTES.md has the
 open questions and the finer rules.

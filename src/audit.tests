@@ -1,7 +1,7 @@
 import tasks
 import ./postings { read_postings }
 import ./rows { BadInput }
-import ./samples { close_nights, january, postings_csv }
+import ./samples { close_nights, january, postings_csv, prices_header, rates_header }
 import ./tariff { read_prices, read_rates }
 
 fn lines(night: Night) -> List<Text> {
@@ -66,10 +66,9 @@ test "a posting without its rates or prices is refused" {
 test "a stay in progress isn't dropped when its hotel's rates go missing" {
   var audit = Audit(january(9), [])
   audit.recall(close_nights([[stay]])[0])
-  empty = "hotel,since,room,meal,spa"
   expect audit.close(Tariff {
-    rates: read_rates(empty),
-    prices: read_prices(empty),
+    rates: read_rates(rates_header),
+    prices: read_prices(prices_header),
   }) fails Refused { reason: :no_rates, .. }
 }
 

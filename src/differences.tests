@@ -4,7 +4,7 @@ import ./nights { Night }
 import ./packages { Package, PackagePrice }
 import ./postings { Action, Item, Posting }
 import ./reconciliation { Reconciliation, reconcile }
-import ./samples { january, prices_csv }
+import ./samples { january, prices_csv, rates_header }
 import ./tariff { Tariff, read_prices, read_rates }
 import ./terms { Amount }
 
@@ -31,10 +31,7 @@ fn close(earlier: [Night], actions: [Action], rates: Rates) -> Night {
   var audit = Audit(january(8 + earlier.size), postings)
   for night in earlier { audit.recall(night) }
   row = "LIS1,2027-01-01,{rates.room},{rates.meal},{rates.spa}"
-  audit.close(Tariff {
-    rates: read_rates("hotel,since,room,meal,spa\n{row}"),
-    prices: read_prices(prices_csv),
-  })
+  audit.close(Tariff { rates: read_rates(rates_header + row), prices: read_prices(prices_csv) })
 }
 
 fn reconciled(night: Night) -> Reconciliation {

@@ -4,7 +4,7 @@ import server/scenarios {
   remove_file, run_command, write_file,
 }
 import ./model { Model, parse_detail }
-import ./samples { january, postings_csv, prices_csv, rates_csv }
+import ./samples { january, postings_csv, prices_csv, prices_header, rates_csv, rates_header }
 import ./terms { Euros }
 
 fn with_tool(scene: fn()) {
@@ -59,8 +59,8 @@ test "a cancellation reverses what went out, even if the old rates and prices ar
     with scenarios {
   with_tool(() => {
     export_night(8, [stay])
-    write_file("rates", "hotel,since,room,meal,spa\nLIS1,2020-01-01,25,25,25")
-    write_file("prices", "hotel,since,room,meal,spa")
+    write_file("rates", rates_header + "LIS1,2020-01-01,25,25,25")
+    write_file("prices", prices_header)
     export_night(9, [])
     export_night(10, [cancel_stay])
     expect details(8) + details(9) == [
@@ -143,8 +143,36 @@ test "one bad posting stops the whole night, which can then be corrected" with s
 
 test "a night isn't used up by a table that has no rates for it" with scenarios {
   with_tool(() => {
-    write_file("rates", "hotel,since,room,meal,spa")
+    write_file("rates", rates_header)
     expect try_export(8, []) == refused("no hotel has VAT rates for 2027-01-08")
+  })
+}
+
+// Every file and folder on the machine.
+fn disk_contents() -> (Map<Text, List<u8>>, Map<Text, Bool>) {
+  main_host().edit_disk(disk => (disk.files, disk.folders))
+}
+
+fn expect_harmless_refusal(command: Str, message: Str) {
+  contents = disk_contents()
+  expect run_command(command) == refused(message)
+  expect disk_contents() == contents
+}
+
+test "rates and prices that are mixed up change nothing, and can be corrected" with scenarios {
+  with_tool(() => {
+    export_night(8, [stay])
+    write_file("old", rates_csv.replace("_vat", ""))
+    (slip, message) = each(
+      ("--rates prices --prices rates", "prices: there's no column named room_vat"),
+      ("--rates prices --prices prices", "prices: there's no column named room_vat"),
+      ("--rates rates --prices rates", "rates: there's no column named room"),
+      ("--rates old --prices prices", "old: there's no column named room_vat"),
+    )
+
+    command = export_command(9, [charge])
+    expect_harmless_refusal(command.replace("--rates rates --prices prices", slip), message)
+    expect run_command(command).exit_code == 0
   })
 }
 
@@ -405,8 +433,8 @@ fn take_step(edit expected: Model, step: Step) -> Text? {
   }
 }
 
-fn table_csv(hundredths: [Int]) -> Text {
-  "hotel,since,room,meal,spa\nLIS1,2020-01-01," + hundredths.map(n => "{Euros.units(n)}").join(",")
+fn table_row(hundredths: [Int]) -> Text {
+  "LIS1,2020-01-01," + hundredths.map(n => "{Euros.units(n)}").join(",")
 }
 
 test "a week of files matches the model, while rates and prices are rewritten" (
@@ -420,8 +448,8 @@ test "a week of files matches the model, while rates and prices are rewritten" (
         if step is :set_price(column, price) { expected.prices[column] = price + 1 }
       }
 
-      write_file("rates", table_csv(expected.rates))
-      write_file("prices", table_csv(expected.prices))
+      write_file("rates", rates_header + table_row(expected.rates))
+      write_file("prices", prices_header + table_row(expected.prices))
       posting_rows = steps.filter_map(step => take_step(edit expected, step))
       export_night(8 + night, posting_rows.map(row => row[..]))
       expect details(8 + night).map(line => parse_detail(line)) == expected.close()

@@ -1,5 +1,5 @@
 import ./postings { read_postings }
-import ./samples { january, postings_csv }
+import ./samples { january, postings_csv, prices_header, rates_header }
 import ./tariff { read_prices, read_rates }
 import ./terms { Category, Euros }
 
@@ -16,19 +16,23 @@ fn read_cell(cell: Str, column: Column) -> Int? {
         :sell(item) = posting.action else panic("it's a charge")
         item.price().units
       }
-      :rate(category) =>
-        (try read_rates(table_with(quoted, category)).on("LIS1", january(8))).of(category).units
-      :price(category) =>
-        read_prices(table_with(quoted, category)).on("LIS1", january(8))?.of(category)?.units
+      :rate(category) => {
+        rates = read_rates(rates_header + row_with(quoted, category))
+        (try rates.on("LIS1", january(8))).of(category).units
+      }
+      :price(category) => {
+        prices = read_prices(prices_header + row_with(quoted, category))
+        prices.on("LIS1", january(8))?.of(category)?.units
+      }
     }
   } catch _ {
     none
   }
 }
 
-fn table_with(cell: Str, category: Category) -> Text {
+fn row_with(cell: Str, category: Category) -> Text {
   cells = Category.all.map(other => if other == category { Text(cell) } else { "1" })
-  "hotel,since,room,meal,spa\nLIS1,2027-01-01,{cells.join(",")}"
+  "LIS1,2027-01-01,{cells.join(",")}"
 }
 
 type Digits = Int where 1 <= it <= 999

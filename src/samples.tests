@@ -10,16 +10,17 @@ pub const mainland = Rates { room: 6, meal: 13, spa: 23 }
 
 pub fn january(day: Int) -> Date { Date.of(2027, 1, day) else panic("January has no such day") }
 
+pub const rates_header = "hotel,since,room_vat,meal_vat,spa_vat\n"
+pub const prices_header = "hotel,since,room,meal,spa\n"
+
 // LIS1's rooms go from 6% to 10% on the 10th.
-pub const rates_csv = """
-  hotel,since,room,meal,spa
+pub const rates_csv = rates_header + """
   LIS1,2027-01-01,6,13,23
   LIS1,2027-01-10,10,13,23
   FNC1,2027-01-01,4,12,22
   """
 
-pub const prices_csv = """
-  hotel,since,room,meal,spa
+pub const prices_csv = prices_header + """
   LIS1,2027-01-01,100,25,50
   FNC1,2027-01-01,80,20,
   """

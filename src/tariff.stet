@@ -59,9 +59,11 @@ fn in_force<T: Copy>(periods: [Period<T>], night: Date) -> Period<T>? {
   periods.filter(period => period.start <= night).max_by(period => period.start)
 }
 
-const category_columns: [Str] = ["room", "meal", "spa"]
+// The two files' columns have different names, so that neither file can be taken for the other.
+const rate_columns: [Str] = ["room_vat", "meal_vat", "spa_vat"]
+const price_columns: [Str] = ["room", "meal", "spa"]
 
-data RateRow is csv.Csv { hotel: Hotel, since: Date, room: Rate, meal: Rate, spa: Rate }
+data RateRow is csv.Csv { hotel: Hotel, since: Date, room_vat: Rate, meal_vat: Rate, spa_vat: Rate }
 
 data PriceRow is csv.Csv {
   hotel: Hotel,
@@ -73,8 +75,12 @@ data PriceRow is csv.Csv {
 
 pub fn read_rates(text: Str) -> Schedule<Rates> {
   var rates = Schedule<Rates> {}
-  each_row<RateRow>(text, category_columns, row => {
-    rates.add(row.hotel, row.since, Rates { room: row.room, meal: row.meal, spa: row.spa })
+  each_row<RateRow>(text, rate_columns, row => {
+    rates.add(row.hotel, row.since, Rates {
+      room: row.room_vat,
+      meal: row.meal_vat,
+      spa: row.spa_vat,
+    })
   })
 
   rates
@@ -82,7 +88,7 @@ pub fn read_rates(text: Str) -> Schedule<Rates> {
 
 pub fn read_prices(text: Str) -> Schedule<Prices> {
   var prices = Schedule<Prices> {}
-  each_row<PriceRow>(text, category_columns, row => {
+  each_row<PriceRow>(text, price_columns, row => {
     prices.add(row.hotel, row.since, Prices { room: row.room, meal: row.meal, spa: row.spa })
   })
 

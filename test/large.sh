@@ -2,7 +2,7 @@
 # Fills a file to the most records that its trailer can count, and reverses them all the next night.
 set -eu
 
-printf 'hotel,since,room,meal,spa\nLIS1,2027-01-01,6,13,23\n' > rates.csv
+printf 'hotel,since,room_vat,meal_vat,spa_vat\nLIS1,2027-01-01,6,13,23\n' > rates.csv
 printf 'hotel,since,room,meal,spa\nLIS1,2027-01-01,100,25,50\n' > prices.csv
 
 # The largest amount takes 10,001 records, so 99 of those and 9,900 small ones make 999,999.

@@ -2,7 +2,7 @@
 # Runs the built program, $PROGRAM, with the real C code on a real disk.
 set -eu
 
-printf 'hotel,since,room,meal,spa\nLIS1,2027-01-01,6,13,23\n' > rates.csv
+printf 'hotel,since,room_vat,meal_vat,spa_vat\nLIS1,2027-01-01,6,13,23\n' > rates.csv
 printf 'hotel,since,room,meal,spa\nLIS1,2027-01-01,100,25,50\n' > prices.csv
 cat > postings.csv <<END
 night,hotel,reference,kind,amount,nights,rooms,meals,spa_visits
