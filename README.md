@@ -8,7 +8,7 @@ totals each file with the old C reader, and explains each difference from the ol
 Building needs a C compiler. Keep tmp/main.foreign, which has the C code, beside the program.
 
     stet build
-    tmp/main export 2027-01-08 --books tmp/books --postings demo/2027-01-08.csv --rates demo/rates.csv --prices demo/prices.csv
+    tmp/main export 2027-01-08 --books tmp/books --postings demo/2027-01-08.csv --rates demo/rates.csv --prices demo/prices.csv --first-night
     tmp/main export 2027-01-09 --books tmp/books --postings demo/2027-01-09.csv --rates demo/rates.csv --prices demo/prices.csv
     tmp/main reconcile 2027-01-09 --books tmp/books
 
@@ -23,6 +23,10 @@ the room rate rises on the second night, and two sales are canceled. The report 
         A canceled package of 499.99 reverses what was exported: room -94.34, meal -44.81, spa -51.10. The old writer reverses the whole price as a room.
         The room VAT is reversed at 6.00%, as first exported. Tonight's rate is 7.00%, and the old writer uses only tonight's rates.
 
+New books start only with `--first-night`, so a mistyped `--books` is refused. The option is also
+accepted for repeating or finishing that night, but for no other, so keep it out of a nightly script.
+Books that have started never need it.
+
 Export every night in turn, even one with no postings. If a run is interrupted, run it again. Back up
 the folder's journal/, which is what cancellations are reversed from. The exit code is 1 if something
 is refused or doesn't reconcile, and 2 for a wrong option or a file that can't be read or written.
@@ -30,6 +34,9 @@ is refused or doesn't reconcile, and 2 for a wrong option or a file that can't b
 Leave the folder's file `latest` in place, even when you restore the journal. It stops exports if the
 backup is too old. If there's no newer one, move `latest` and the lost nights' folders away, export
 those nights again from their first inputs, and compare the files with the ones that were delivered.
+If the books' first night is among those lost, move the whole books folder away and export every night
+again, the first with `--first-night`. That option alone never gets past a lost or damaged journal. A
+rates file that you kept from those nights may need its header changed, as below.
 
 ## The inputs
 They're CSV with a header row, as in demo/. Amounts are euros with VAT included, such as 28.50.
@@ -68,7 +75,10 @@ Dividing and taxing (src/accounts.stet, packages.stet, records.stet and tariff.s
   unless it's too large for a field, and each has the piece's sign.
 - The rates and prices in force are those of the hotel's latest row that has begun.
 
-From night to night (src/history.stet and acceptance.stet):
+From night to night (src/history.stet, acceptance.stet and main.stet):
+- Without `--first-night`, an export makes no folder and saves nothing unless the journal has a night.
+  With it, an export saves only to an empty journal, or for the journal's earliest night. Finding the
+  journal's nights on disk is only tested.
 - A new night directly follows the journal's latest, and is worked out from all of the journal's
   nights, in order and with no gap. Noticing that its first or latest nights were lost is only tested.
 - Each posting that was read is entered once, for its own hotel. Every piece that's due goes out, and

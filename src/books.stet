@@ -32,6 +32,8 @@ pub type Problem =
   | damaged_latest
   | unfinished(Date)
   | out_of_turn(latest: Date)
+  | not_started(folder: Text)
+  | already_started(first: Date)
 
 pub Problem is Shown {
   fn text(self) -> Text {
@@ -42,6 +44,9 @@ pub Problem is Shown {
       :damaged_latest => "the file named latest has to hold the date of the latest night exported"
       :unfinished(date) => "the export of {date} didn't finish, so run it again"
       :out_of_turn(latest) => "nights go out one after another, and the latest is {latest}"
+      :not_started(folder) =>
+        "there are no books in {folder}, so check --books, or start new ones with --first-night"
+      :already_started(first) => "--first-night is only for these books' first night, {first}"
     }
   }
 }
@@ -68,6 +73,30 @@ pub fn Books.open(folder: Path) -> Books {
 
   unfinished = names.filter_map(name => Date.parse(try name.strip_suffix(unfinished_suffix)))
   Books { folder, lock, dates, unfinished }
+}
+
+// Opens the books for an export that wasn't asked to start them. They've started once the journal
+// has a night, so a folder alone, which a mistyped path may happen to name, isn't enough.
+pub fn Books.open_started(folder: Path) -> Books {
+  claim if succeeds { not result.dates.is_empty() }
+
+  not_started = Problem.not_started("{folder}")
+  books = Books.open(folder) catch io.Error { reason: :missing, .. } { fail not_started }
+  if books.dates.is_empty() { fail not_started }
+  books
+}
+
+// Opens books that are new, or that started on `date`.
+pub fn Books.open_for_first_night(folder: Path, date: Date) -> Books {
+  claim if succeeds { result.dates.is_empty() or result.dates[0] == date }
+
+  io.make_folders(folder)
+  books = Books.open(folder)
+
+  // This refuses a damaged page, and a journal whose earliest night isn't really the first.
+  for exported in books.dates { _ = books.night(exported) }
+  if books.dates.first() is some(first) and first != date { fail Problem.already_started(first) }
+  books
 }
 
 // The nights that are known to have gone out, without asking the journal.

@@ -22,6 +22,7 @@ data Export {
   postings: cli.File,  // the night's charges, packages and cancellations
   rates: cli.File,     // each hotel's VAT rates
   prices: cli.File,    // each hotel's list prices, by which packages are divided
+  first_night: Bool,   // start new books with this night
 }
 
 data Reconcile {
@@ -62,19 +63,46 @@ fn export(date: Date, options: Export) -> Text {
       and identical(tariff, used)
   }
 
+  // No books are started unless that's asked for, and it can only be asked for their first night.
+  claim before Books.export(books, _) {
+    if books.dates.is_empty() {
+      options.first_night
+    } else {
+      not options.first_night or books.dates[0] == date
+    }
+  }
+
+  // Nor is any folder made unasked, until the journal is found to have a night.
+  claim before io.make_folders(_, _) {
+    options.first_night or any Books.open_started(_) returned found { not found.dates.is_empty() }
+  }
+
   // A report is only printed for the night that was asked for, once its files are saved.
   claim if succeeds {
     any Books.export(_, batch) returned _ { batch.night.date == date and batch.report == result }
   }
 
   postings = read_table(options.postings, text => read_postings(text, date))
-  io.make_folders(options.books.path())
-  books = Books.open(options.books.path())
+  folder = options.books.path()
+
+  // The rates and prices are read before a new folder is made, so a slip in them doesn't leave one.
+  first_tariff: Tariff? = if options.first_night and not io.exists(folder) {
+    read_tariff(options)
+  } else {
+    none
+  }
+
+  books = if options.first_night {
+    Books.open_for_first_night(folder, date)
+  } else {
+    Books.open_started(folder)
+  }
+
   is_repeat = books.has(date)
   night = if is_repeat {
     exported_night(books, date, postings)
   } else {
-    new_night(books, date, postings, read_tariff(options))
+    new_night(books, date, postings, first_tariff else read_tariff(options))
   }
 
   batch = Batch(night)

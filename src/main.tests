@@ -22,6 +22,21 @@ fn export_command(day: Int, posting_rows: [Str], name: Str = "postings") -> Text
   "export {january(day)} --books books --postings {name} --rates rates --prices prices"
 }
 
+// The tests' books start on January 8.
+fn first_command(posting_rows: [Str]) -> Text { export_command(8, posting_rows) + " --first-night" }
+
+fn try_start(posting_rows: [Str]) -> CommandResult { run_command(first_command(posting_rows)) }
+
+fn start_books(posting_rows: [Str]) {
+  result = try_start(posting_rows)
+  expect result.exit_code == 0 and result.stderr == ""
+}
+
+fn start_quiet_books(last_day: Int) {
+  start_books([])
+  for day in 9..=last_day { export_night(day, []) }
+}
+
 fn try_export(day: Int, posting_rows: [Str]) -> CommandResult {
   run_command(export_command(day, posting_rows))
 }
@@ -46,7 +61,7 @@ const cancel_stay = "LIS1,P-1,cancel,,,,,"
 
 test "an export writes a file for each hotel, and prints the reconciliation" with scenarios {
   with_tool(() => {
-    result = try_export(8, [charge])
+    result = try_start([charge])
     expect result.exit_code == 0
       and result.stdout.contains("LIS1 2027-01-08: the old reader accepts 1 record.")
     expect details(8) == [`D20270108F-1         MEAL1300000226A000026{`]
@@ -58,7 +73,7 @@ test "an export writes a file for each hotel, and prints the reconciliation" wit
 test "a cancellation reverses what went out, even if the old rates and prices are gone"
     with scenarios {
   with_tool(() => {
-    export_night(8, [stay])
+    start_books([stay])
     write_file("rates", rates_header + "LIS1,2020-01-01,25,25,25")
     write_file("prices", prices_header)
     export_night(9, [])
@@ -81,7 +96,7 @@ test "a cancellation reverses what went out, even if the old rates and prices ar
 test "a night that's exported again gets its first bytes, and can't get other postings"
     with scenarios {
   with_tool(() => {
-    first = try_export(8, [charge, stay])
+    first = try_start([charge, stay])
     first_details = details(8)
     export_night(9, [cancel_stay])
     remove_file("books/2027-01-08/LIS1.rev")
@@ -99,7 +114,7 @@ test "a night that's exported again gets its first bytes, and can't get other po
 
 test "a night is exported again even if the rates can no longer be read" with scenarios {
   with_tool(() => {
-    first = try_export(8, [charge])
+    first = try_start([charge])
     write_file("rates", "")
     expect try_export(8, [charge]).stdout == first.stdout
   })
@@ -110,21 +125,21 @@ test "whatever has become of the rates and prices, a night is exported again as 
   prices: List<u8>?,
 ) with scenarios {
   with_tool(() => {
-    first = try_export(8, [charge, stay])
+    first = try_start([charge, stay])
     first_details = details(8)
     remove_file("books/2027-01-08/LIS1.rev")
     for (name, now) in [("rates", rates), ("prices", prices)] {
       if now is some(contents) { write_file(name, contents) } else { remove_file(name) }
     }
 
-    again = try_export(8, [charge, stay])
+    again = run_command(export_command(8, [charge, stay]) + each("", " --first-night"))
     expect again.exit_code == 0 and again.stdout == first.stdout and details(8) == first_details
   })
 }
 
 test "no night can be skipped or added before the first" with scenarios {
   with_tool(() => {
-    export_night(8, [stay])
+    start_books([stay])
     expect try_export(each(7, 10), [])
       == refused("nights go out one after another, and the latest is 2027-01-08")
   })
@@ -132,19 +147,18 @@ test "no night can be skipped or added before the first" with scenarios {
 
 test "one bad posting stops the whole night, which can then be corrected" with scenarios {
   with_tool(() => {
-    expect try_export(8, [charge, "LIS1,F-2,room,,,,,"])
+    expect try_start([charge, "LIS1,F-2,room,,,,,"])
       == refused("postings: the amount is missing, on line 3")
-    expect try_export(8, [charge, cancel_stay])
-      == refused("LIS1 P-1: there's no such sale to cancel")
+    expect try_start([charge, cancel_stay]) == refused("LIS1 P-1: there's no such sale to cancel")
     expect read_file("books/2027-01-08/FNC1.rev") is none
-    export_night(8, [charge])
+    start_books([charge])
   })
 }
 
 test "a night isn't used up by a table that has no rates for it" with scenarios {
   with_tool(() => {
     write_file("rates", rates_header)
-    expect try_export(8, []) == refused("no hotel has VAT rates for 2027-01-08")
+    expect try_start([]) == refused("no hotel has VAT rates for 2027-01-08")
   })
 }
 
@@ -161,7 +175,8 @@ fn expect_harmless_refusal(command: Str, message: Str) {
 
 test "rates and prices that are mixed up change nothing, and can be corrected" with scenarios {
   with_tool(() => {
-    export_night(8, [stay])
+    is_first_night = each(true, false)
+    if not is_first_night { start_books([stay]) }
     write_file("old", rates_csv.replace("_vat", ""))
     (slip, message) = each(
       ("--rates prices --prices rates", "prices: there's no column named room_vat"),
@@ -170,17 +185,123 @@ test "rates and prices that are mixed up change nothing, and can be corrected" w
       ("--rates old --prices prices", "old: there's no column named room_vat"),
     )
 
-    command = export_command(9, [charge])
+    command = if is_first_night { first_command([charge]) } else { export_command(9, [charge]) }
     expect_harmless_refusal(command.replace("--rates rates --prices prices", slip), message)
     expect run_command(command).exit_code == 0
+  })
+}
+
+fn no_books_in(folder: Str) -> Text {
+  "there are no books in {folder}, so check --books, or start new ones with --first-night"
+}
+
+test "a mistyped folder is refused, and the corrected run has the stays in progress"
+    with scenarios {
+  with_tool(() => {
+    start_books([stay])
+    folder = each("bookz", "far/away/books", "books/2027-01-08")
+    mistyped = export_command(9, []).replace("--books books", "--books {folder}")
+    expect_harmless_refusal(mistyped, no_books_in(folder))
+    export_night(9, [])
+    expect details(9).size == 2
+  })
+}
+
+fn make_folders(path: Str) {
+  main_host().run_function(() => io.make_folders(system.any_path(path)))
+}
+
+test "a folder with no night in its journal only becomes books on request" with scenarios {
+  with_tool(() => {
+    folder = each("books", "books/journal")
+    make_folders(folder)
+    if each(false, true) { write_file("{folder}/notes.txt", "") }
+    expect_harmless_refusal(export_command(8, [stay]), no_books_in("books"))
+    start_books([stay])
+    export_night(9, [])
+  })
+}
+
+test "started books take --first-night only for their first night, and never need it"
+    with scenarios {
+  with_tool(() => {
+    start_quiet_books(last_day: 9)
+    if each(false, true) { deliver(8) }
+    for day in [7, 9, 10, 11] {
+      expect_harmless_refusal(
+        export_command(day, []) + " --first-night",
+        "--first-night is only for these books' first night, 2027-01-08",
+      )
+    }
+
+    expect_harmless_refusal(
+      first_command([charge]),
+      "2027-01-08 was already exported, with other postings",
+    )
+
+    expect try_start([]).exit_code == 0 and read_file("books/latest") == "2027-01-09"
+    for day in 8..=10 { expect try_export(day, []).exit_code == 0 }
+  })
+}
+
+test "an unfinished first night has started the books, and is finished with or without the option"
+    with scenarios {
+  with_tool(() => {
+    first = try_start([stay])
+    unfinish(8)
+    deliver(8)
+    remove_file("books/latest")
+    expect_harmless_refusal(
+      export_command(9, []) + " --first-night",
+      "--first-night is only for these books' first night, 2027-01-08",
+    )
+
+    expect run_command(export_command(8, [stay]) + each("", " --first-night")).exit_code == 0
+    expect run_command(reconcile_command(8)) == first
+  })
+}
+
+test "--first-night doesn't get past a lost journal, or any lost part of one" with scenarios {
+  with_tool(() => {
+    start_quiet_books(last_day: 9)
+    if each(false, true) {
+      for day in 8..=9 { deliver(day) }
+    } else {
+      remove_file("books/latest")
+    }
+
+    (first_lost, last_lost) = each((8, 8), (9, 9), (8, 9))
+    for day in first_lost..=last_lost { remove_file("books/journal/{january(day)}") }
+    named = if read_file("books/latest") is none { first_lost } else { last_lost }
+    for day in 7..=10 {
+      expect_harmless_refusal(
+        export_command(day, []) + " --first-night",
+        "the journal has lost {january(named)}, so restore it from a backup",
+      )
+    }
+  })
+}
+
+test "--first-night doesn't get past any damaged page" with scenarios {
+  with_tool(() => {
+    start_quiet_books(last_day: 9)
+    damaged = january(each(8, 9))
+    damage("books/journal/{damaged}", 5, 1)
+    for day in 7..=10 {
+      expect_harmless_refusal(
+        export_command(day, []) + " --first-night",
+        "the journal for {damaged} is damaged, so restore it from a backup",
+      )
+    }
   })
 }
 
 test "a wrong option or a missing file exits with 2" with scenarios {
   with_tool(() => {
     expect run_command("export 2027-01-08").exit_code == 2
+    expect run_command(first_command([]) + each("=yes", " 2027-01-08")).exit_code == 2
     remove_file("prices")
-    expect try_export(8, [])
+    expect try_start([])
       == CommandResult { exit_code: 2, stderr: "revenue: prices: no such file or folder\n" }
   })
 }
@@ -189,7 +310,7 @@ fn reconcile_command(day: Int) -> Text { "reconcile {january(day)} --books books
 
 test "reconcile prints the export's report again, until a file is changed" with scenarios {
   with_tool(() => {
-    exported = try_export(8, [charge, stay])
+    exported = try_start([charge, stay])
     export_night(9, [cancel_stay])
     expect run_command(reconcile_command(8)) == exported
     expect run_command(reconcile_command(10)) == refused("2027-01-10 hasn't been exported")
@@ -203,7 +324,7 @@ test "reconcile prints the export's report again, until a file is changed" with 
 
 test "a file with any byte changed doesn't reconcile" (position: u16, flip: u8) with scenarios {
   with_tool(() => {
-    export_night(8, [charge, stay])
+    start_books([charge, stay])
     damage("books/2027-01-08/LIS1.rev", position, flip)
     expect run_command(reconcile_command(8)).exit_code == if flip == 0 { 0 } else { 1 }
   })
@@ -217,7 +338,7 @@ fn damage(path: Str, position: u16, flip: u8) {
 
 test "a damaged journal is never used to reverse a sale" (position: u16, bit: u8) with scenarios {
   with_tool(() => {
-    export_night(8, [stay])
+    start_books([stay])
     damage("books/journal/2027-01-08", position, 1 << (bit % 8))
     expect try_export(9, [cancel_stay])
       == refused("the journal for 2027-01-08 is damaged, so restore it from a backup")
@@ -226,7 +347,7 @@ test "a damaged journal is never used to reverse a sale" (position: u16, bit: u8
 
 test "a night that's lost from the journal is noticed" with scenarios {
   with_tool(() => {
-    for day in 8..=10 { export_night(day, []) }
+    start_quiet_books(last_day: 10)
     lost = january(each(8..=10))
     remove_file("books/journal/{lost}")
     expect try_export(11, []) == refused("the journal has lost {lost}, so restore it from a backup")
@@ -242,7 +363,7 @@ fn deliver(day: Int) {
 
 test "a delivered night isn't exported anew after an older journal is restored" with scenarios {
   with_tool(() => {
-    export_night(8, [])
+    start_books([])
     export_night(9, [charge])
     deliver(9)
     remove_file("books/journal/2027-01-09")
@@ -255,7 +376,7 @@ test "a delivered night isn't exported anew after an older journal is restored" 
 test "nothing goes out once any nights are lost from the journal, whichever were delivered"
     with scenarios {
   with_tool(() => {
-    for day in 8..=10 { export_night(day, []) }
+    start_quiet_books(last_day: 10)
     var delivered = List<Int>(), lost = List<Int>()
     for day in 8..=10 {
       if each(false, true) { delivered.push(day) }
@@ -283,7 +404,7 @@ test "nothing goes out once any nights are lost from the journal, whichever were
 
 test "the latest night's date may be missing, but not damaged, and never goes back" with scenarios {
   with_tool(() => {
-    for day in 8..=9 { export_night(day, []) }
+    start_quiet_books(last_day: 9)
     write_file("books/latest", each("", "2027-01"))
     expect try_export(10, [])
       == refused("the file named latest has to hold the date of the latest night exported")
@@ -294,7 +415,7 @@ test "the latest night's date may be missing, but not damaged, and never goes ba
 
 test "a night that's in the journal twice is named, and isn't taken for a lost one" with scenarios {
   with_tool(() => {
-    export_night(8, [stay])
+    start_books([stay])
     write_file("books/journal/2027-01-08.unfinished", journal_page(8))
     expect try_export(9, [])
       == refused("the journal has 2027-01-08 twice, as finished and as unfinished")
@@ -305,7 +426,7 @@ test "a night that's in the journal twice is named, and isn't taken for a lost o
 
 test "another night's page is never taken for this one's" with scenarios {
   with_tool(() => {
-    export_night(8, [stay])
+    start_books([stay])
     export_night(9, [])
     write_file("books/journal/2027-01-09", journal_page(8))
     expect try_export(10, [])
@@ -320,7 +441,7 @@ fn journal_page(day: Int) -> List<u8> {
 test "a night whose files weren't all written holds up the next, and keeps its first rates"
     with scenarios {
   with_tool(() => {
-    export_night(8, [charge])
+    start_books([charge])
     first_details = details(8)
     unfinish(8)
     remove_file("books/2027-01-08/LIS1.rev")
@@ -341,7 +462,7 @@ fn unfinish(day: Int) {
 
 test "an unfinished night can be finished when an earlier one is unfinished too" with scenarios {
   with_tool(() => {
-    for day in 8..=9 { export_night(day, []) }
+    start_quiet_books(last_day: 9)
     for day in 8..=9 { unfinish(day) }
     expect try_export(9, []).stderr
       == "revenue: 2027-01-09 was exported before, and is written again unchanged\n"
@@ -351,7 +472,7 @@ test "an unfinished night can be finished when an earlier one is unfinished too"
 test "whichever nights are unfinished, they're finished in any order before the next"
     with scenarios {
   with_tool(() => {
-    for day in 8..=10 { export_night(day, []) }
+    start_quiet_books(last_day: 10)
     var waiting = List<Int>()
     for day in 8..=10 {
       if each(false, true) { waiting.push(day) }
@@ -373,11 +494,32 @@ test "whichever nights are unfinished, they're finished in any order before the 
 
 test "whatever fails, a night is exported whole or can be run again" with scenarios {
   with_tool(() => {
-    export_night(8, [stay])
+    start_books([stay])
     check_all_or_nothing(export_command(9, [charge, cancel_stay]), reads: [
       reconcile_command(8),
       reconcile_command(9),
     ])
+  })
+}
+
+test "whatever fails, the first night is exported whole or can be run again" with scenarios {
+  with_tool(() => {
+    // To `reconcile`, an empty folder isn't the same as none. The next test begins with none.
+    make_folders("books")
+    check_all_or_nothing(first_command([charge, stay]), reads: [reconcile_command(8)])
+  })
+}
+
+test "whatever fails as new books are made, the same command finishes them" with scenarios {
+  with_tool(() => {
+    command = first_command([charge, stay])
+    undisturbed = run_command(command.replace("--books books", "--books elsewhere"))
+    _ = simulate(() => run_command(command))
+    again = run_command(command)
+    expect again.exit_code == 0 and again.stdout == undisturbed.stdout
+    expect run_command(reconcile_command(8)) == undisturbed
+    export_night(9, [])
+    expect details(9).size == 2
   })
 }
 
@@ -386,7 +528,7 @@ type Rival = same_night | same_night_other_postings | next_night | reconcile
 test "two commands at once act as if one ran after the other" (rival: Rival, goes_first: Bool)
     with scenarios {
   with_tool(() => {
-    export_night(8, [stay])
+    start_books([stay])
     ours = export_command(9, [cancel_stay])
     theirs = match rival {
       :same_night => ours
@@ -396,6 +538,15 @@ test "two commands at once act as if one ran after the other" (rival: Rival, goe
     }
 
     if goes_first { check_concurrent(theirs, ours) } else { check_concurrent(ours, theirs) }
+  })
+}
+
+test "two commands at once start the books only once" with scenarios {
+  set_time_limit(120s)
+  with_tool(() => {
+    ours = first_command([stay])
+    theirs = export_command(each(8, 9), [stay], "other") + each("", " --first-night")
+    if each(false, true) { check_concurrent(theirs, ours) } else { check_concurrent(ours, theirs) }
   })
 }
 
@@ -451,7 +602,8 @@ test "a week of files matches the model, while rates and prices are rewritten" (
       write_file("rates", rates_header + table_row(expected.rates))
       write_file("prices", prices_header + table_row(expected.prices))
       posting_rows = steps.filter_map(step => take_step(edit expected, step))
-      export_night(8 + night, posting_rows.map(row => row[..]))
+      posted = posting_rows.map(row => row[..])
+      if night == 0 { start_books(posted) } else { export_night(8 + night, posted) }
       expect details(8 + night).map(line => parse_detail(line)) == expected.close()
     }
   })

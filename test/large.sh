@@ -6,20 +6,21 @@ printf 'hotel,since,room_vat,meal_vat,spa_vat\nLIS1,2027-01-01,6,13,23\n' > rate
 printf 'hotel,since,room,meal,spa\nLIS1,2027-01-01,100,25,50\n' > prices.csv
 
 # The largest amount takes 10,001 records, so 99 of those and 9,900 small ones make 999,999.
-# The arguments are the night, the number of small charges, and the cells of a large and a small one.
+# The arguments are the night, the number of small charges, the cells of a large and a small one,
+# and any further option.
 export_night() {
   awk -v night="$1" -v count="$2" -v large="$3" -v small="$4" 'BEGIN {
     print "night,hotel,reference,kind,amount,nights,rooms,meals,spa_visits"
     for (i = 0; i < 99 + count; i++) print night ",LIS1,F-" i "," (i < 99 ? large : small) ",,,,"
   }' > postings.csv
-  "$PROGRAM" export "$1" --books books --postings postings.csv --rates rates.csv --prices prices.csv > report
+  "$PROGRAM" export "$1" --books books --postings postings.csv --rates rates.csv --prices prices.csv ${5-} > report
 }
 
-if export_night 2027-01-08 9901 room,999999999.99 meal,1.13 2> error; then exit 1; fi
+if export_night 2027-01-08 9901 room,999999999.99 meal,1.13 --first-night 2> error; then exit 1; fi
 grep -q "can't hold more than 999,999 records" error
 test ! -e books/2027-01-08
 
-export_night 2027-01-08 9900 room,999999999.99 meal,1.13
+export_night 2027-01-08 9900 room,999999999.99 meal,1.13 --first-night
 grep -q 'total  99000011186.01 ' report
 test "$(tail -n 1 books/2027-01-08/LIS1.rev | cut -c 1-20)" = T999999990000111860A
 

@@ -10,10 +10,19 @@ night,hotel,reference,kind,amount,nights,rooms,meals,spa_visits
 END
 
 export_night() {
-  "$PROGRAM" export "$1" --books books --postings "$2" --rates rates.csv --prices prices.csv > report
+  "$PROGRAM" export "$1" --books books --postings "$2" --rates rates.csv --prices prices.csv ${3-} > report
 }
 
-export_night 2027-01-08 postings.csv
+# Neither a missing folder nor an empty one starts books unasked.
+if export_night 2027-01-08 postings.csv 2> error; then exit 1; fi
+grep -q 'no books in books, .* --first-night' error
+test ! -e books
+mkdir books
+if export_night 2027-01-08 postings.csv 2> error; then exit 1; fi
+grep -q 'no books in books, .* --first-night' error
+rmdir books
+
+export_night 2027-01-08 postings.csv --first-night
 grep -q 'Differences: none' report
 printf '%-43s\r\n' 'HLIS1  20270108' 'D20270108F-1         MEAL1300000000J000000}' \
   'T000001000000000000J000000000000{' | cmp - books/2027-01-08/LIS1.rev
@@ -26,3 +35,13 @@ export_night 2027-01-10 quiet.csv
 rm books/journal/2027-01-08
 if export_night 2027-01-11 quiet.csv 2> error; then exit 1; fi
 grep -q 'the journal has lost 2027-01-08' error
+
+# README.md's steps recover from the loss of the whole journal, and --first-night alone doesn't.
+rm -r books/journal
+if export_night 2027-01-08 postings.csv --first-night 2> error; then exit 1; fi
+grep -q 'the journal has lost' error
+mkdir delivered
+mv books/latest books/2027-* delivered
+export_night 2027-01-08 postings.csv --first-night
+export_night 2027-01-09 quiet.csv
+cmp books/2027-01-09/LIS1.rev delivered/2027-01-09/LIS1.rev
