@@ -23,6 +23,9 @@ the room rate rises on the second night, and two sales are canceled. The report 
         A canceled package of 499.99 reverses what was exported: room -94.34, meal -44.81, spa -51.10. The old writer reverses the whole price as a room.
         The room VAT is reversed at 6.00%, as first exported. Tonight's rate is 7.00%, and the old writer uses only tonight's rates.
 
+`reconcile` refuses a night whose folder has a `.rev` file that wasn't exported, such as
+`LIS1 - Copy.rev`, and names each one. Move them away, and run it again.
+
 New books start only with `--first-night`, so a mistyped `--books` is refused. The option is also
 accepted for repeating or finishing that night, but for no other, so keep it out of a nightly script.
 Books that have started never need it.
@@ -102,6 +105,7 @@ The files (src/layout.stet and books.stet):
   before any of its files. That page is never saved again, and the night isn't marked finished until
   all its files are saved. An export removes nothing, moves no other night's page, and succeeds only
   once the files are saved and the night is marked finished.
+- `reconcile` changes and removes nothing.
 - "Reads back" means by src/layout.stet, which restates legacy/revfile.h. That the C code agrees
   with it is only tested.
 
@@ -112,8 +116,8 @@ tested.
   cause, and the differences add up to the gap between the two files' totals.
 
 **Only tested,** besides what's named above: the C code, reading the options and the CSV files, the
-files' names, the order of hotels and of stays in progress, comparing a repeated night's postings, the
-`reconcile` command, and the words of the report and of refusals. The tests compare generated files
+files' names, the order of hotels and of stays in progress, comparing a repeated night's postings, what
+`reconcile` finds, strays included, and the words of the report and of refusals. The tests compare generated files
 with the real C writer's and with a plain model, and try kills, power cuts, disk faults, damaged files
 and two runs at once.
 

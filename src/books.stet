@@ -116,6 +116,16 @@ pub fn Books.is_finished(self, date: Date) -> Bool { @has(date) and not @unfinis
 
 pub fn Books.file(self, date: Date, hotel: Hotel) -> List<u8> { io.read(@file_path(date, hotel)) }
 
+// The names in a night's folder that the controllers might load, but that weren't exported.
+pub fn Books.strays(self, night: Night) -> List<Text> {
+  // A folder that has been delivered has none.
+  names = io.list_names("{@folder}/{night.date}") catch io.Error { reason: :missing, .. } { [] }
+  exported = Set.of(night.sheets.map(sheet => "{sheet.hotel}.rev"))
+
+  // What an interrupted save leaves behind doesn't end in .rev, so it needs no exception.
+  names.filter(name => name.lower_ascii().ends_with(".rev") and not exported.has(name))
+}
+
 pub fn Books.night(self, date: Date) -> Night {
   require @has(date)
   claim if succeeds { result.date == date }

@@ -149,11 +149,20 @@ fn new_night(books: Books, date: Date, take postings: List<Posting>, tariff: Tar
 }
 
 fn reconcile(date: Date, options: Reconcile) -> Text {
+  // Whatever it finds, it changes and removes nothing.
+  claim never uses files except [files.read, io.lock]
+
   books = Books.open(options.books.path())
   if not books.is_finished(date) { fail Refusal { message: "{date} hasn't been exported" } }
-  books.night(date).sheets
-    .map(sheet => batch.report_on(sheet, date, books.file(date, sheet.hotel)))
-    .join("\n")
+  night = books.night(date)
+  strays = books.strays(night)
+  if not strays.is_empty() {
+    fail Refusal {
+      message: "the folder for {date} has revenue files that weren't exported: {strays.join(", ")}",
+    }
+  }
+
+  night.sheets.map(sheet => batch.report_on(sheet, date, books.file(date, sheet.hotel))).join("\n")
 }
 
 fn read_tariff(options: Export) -> Tariff {

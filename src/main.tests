@@ -322,6 +322,89 @@ test "reconcile prints the export's report again, until a file is changed" with 
   })
 }
 
+fn strays_on(day: Int, names: Str) -> Text {
+  "the folder for {january(day)} has revenue files that weren't exported: {names}"
+}
+
+test "a stray revenue file stops reconcile until it's moved, and export leaves it alone"
+    with scenarios {
+  with_tool(() => {
+    exported = try_start([stay])
+    stray = each(
+      "LIS1 - Copy.rev",
+      "OPO1.rev",
+      "lis1.rev",
+      "LIS1.REV",
+      "LIS1.rev.rEv",
+      "._LIS1.rev",
+      ".rev",
+      "cópia.Rev",
+    )
+
+    write_file("books/2027-01-08/{stray}", "")
+    expect try_export(8, [stay]).stdout == exported.stdout
+    export_night(9, [])
+    expect run_command(reconcile_command(9)).exit_code == 0
+    expect_harmless_refusal(reconcile_command(8), strays_on(8, stray))
+    remove_file("books/2027-01-08/{stray}")
+    expect run_command(reconcile_command(8)) == exported
+  })
+}
+
+test "every stray is named, even a folder or a file that has taken an exported one's place"
+    with scenarios {
+  with_tool(() => {
+    start_books([stay])
+    remove_file("books/2027-01-08/LIS1.rev")
+    for name in ["old.rev/notes", "report.txt", "LIS1.REV", "FNC1 (1).rev"] {
+      write_file("books/2027-01-08/{name}", "")
+    }
+
+    expect_harmless_refusal(reconcile_command(8), strays_on(8, "FNC1 (1).rev, LIS1.REV, old.rev"))
+  })
+}
+
+test "a hotel's file is a stray in a night that didn't have that hotel" with scenarios {
+  with_tool(() => {
+    write_file("rates", rates_csv + "\nOPO1,2027-01-09,6,13,23")
+    start_quiet_books(last_day: 9)
+    write_file("books/2027-01-08/OPO1.rev", "")
+    expect run_command(reconcile_command(8)) == refused(strays_on(8, "OPO1.rev"))
+    expect run_command(reconcile_command(9)).exit_code == 0
+  })
+}
+
+test "reconcile ignores other names" with scenarios {
+  with_tool(() => {
+    exported = try_start([stay])
+    for name in ["report.txt", "LIS1.rev.bak", "LIS1.prev", "rev", "sent/LIS1.rev"] {
+      write_file("books/2027-01-08/{name}", "")
+    }
+
+    expect run_command(reconcile_command(8)) == exported
+  })
+}
+
+test "reconcile names the first file that's missing from a delivered night" with scenarios {
+  with_tool(() => {
+    start_books([])
+    deliver(8)
+    expect run_command(reconcile_command(8)) == CommandResult {
+      exit_code: 2,
+      stderr: "revenue: books/2027-01-08/FNC1.rev: no such file or folder\n",
+    }
+  })
+}
+
+test "whatever an interrupted repeat leaves behind, the night still reconciles" with scenarios {
+  with_tool(() => {
+    command = first_command([stay])
+    exported = run_command(command)
+    _ = simulate(() => run_command(command))
+    expect run_command(reconcile_command(8)) == exported
+  })
+}
+
 test "a file with any byte changed doesn't reconcile" (position: u16, flip: u8) with scenarios {
   with_tool(() => {
     start_books([charge, stay])

@@ -27,6 +27,15 @@ grep -q 'Differences: none' report
 printf '%-43s\r\n' 'HLIS1  20270108' 'D20270108F-1         MEAL1300000000J000000}' \
   'T000001000000000000J000000000000{' | cmp - books/2027-01-08/LIS1.rev
 
+# Every stray is named, however many there are, and even if its name isn't UTF-8.
+for i in $(seq 2000); do : > "books/2027-01-08/LIS1 - Copy ($i).rev"; done
+: > "books/2027-01-08/LIS1 - C$(printf '\363')pia.rev"
+if "$PROGRAM" reconcile 2027-01-08 --books books > report 2> error; then exit 1; fi
+test ! -s report
+test "$(grep -o 'LIS1 - C' error | wc -l)" -eq 2001
+rm books/2027-01-08/'LIS1 - C'*
+"$PROGRAM" reconcile 2027-01-08 --books books > report
+
 # Delivered files may be moved away, but the journal's first night still can't go missing unnoticed.
 head -n 1 postings.csv > quiet.csv
 export_night 2027-01-09 quiet.csv
