@@ -57,6 +57,9 @@ A number has at most two decimal places and no mark for thousands, so 12.000 is 
 | `package` | A stay that begins tonight and costs `amount`. It has `rooms` (1 if empty) on each of its `nights`, and `meals` and `spa_visits` (0 if empty) in all. |
 | `cancel` | Undoes the sale with this hotel and reference. |
 
+Postings come with no count or total, so a file that's cut off at the end of a line can't be noticed.
+Its missing postings go in the next night, with that night's date.
+
 A rates file with the old header, `hotel,since,room,meal,spa`, is refused, since it could be the prices.
 Add `_vat` to those three names, as in `hotel,since,room_vat,meal_vat,spa_vat`, and leave its rows as
 they are.
