@@ -65,7 +65,7 @@ Add `_vat` to those three names, as in `hotel,since,room_vat,meal_vat,spa_vat`, 
 they are.
 
 legacy/ has the old writer and reader, and legacy/revfile.h describes the files. NOTES.md has the
-open questions and the finer rules.
+finer rules.
 
 ## How far it's checked
 **Proved,** for every input, of the calls that return. The proofs begin once the CSV files and the
@@ -83,7 +83,7 @@ Dividing and taxing (src/accounts.stet, packages.stet, records.stet and tariff.s
 
 From night to night (src/history.stet, acceptance.stet and main.stet):
 - Without `--first-night`, an export makes no folder and saves nothing unless the journal has a night.
-  With it, an export saves only to an empty journal, or for the journal's earliest night. Finding the
+  With it, nothing is saved unless the journal is empty or begins with that night. Finding the
   journal's nights on disk is only tested.
 - A new night directly follows the journal's latest, and is worked out from all of the journal's
   nights, in order and with no gap. Noticing that its first or latest nights were lost is only tested.
@@ -120,9 +120,10 @@ tested.
 
 **Only tested,** besides what's named above: the C code, reading the options and the CSV files, the
 files' names, the order of hotels and of stays in progress, comparing a repeated night's postings, what
-`reconcile` finds, strays included, and the words of the report and of refusals. The tests compare generated files
-with the real C writer's and with a plain model, and try kills, power cuts, disk faults, damaged files
-and two runs at once.
+`reconcile` finds, strays included, and the words of the report and of refusals. So is the rule that a
+refused export changes nothing and can be corrected, and that an interrupted one can be finished. The
+tests compare generated files with the real C writer's and with a plain model, and try kills, power
+cuts, disk faults, damaged files and two runs at once.
 
 Each export reads the whole journal. After a year of 5,000 postings a night, that was 240 MB and a run
 took 0.6 s. A night of 999,999 postings took 2.5 s and 1 GB of memory. Each night's page has every stay
