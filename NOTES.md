@@ -4,8 +4,10 @@
 None.
 
 ## Rules that must always hold
-1. A package's pieces add up to its price, to the cent.
-2. A cancellation reverses exactly the pieces first exported, even if rates have since changed.
+1. A package's pieces add up to its price, to the cent. After any changes, an uncanceled package's
+   records and waiting pieces add up to its latest price.
+2. A cancellation reverses exactly the pieces first exported, even if rates have since changed. It
+   reverses each of the sale's records in order, fees and credits included.
 3. An ordinary single-item charge keeps the old writer's bytes, sign character included.
 4. An amount that's too large for a field loses no cent, of revenue or of VAT.
 5. Nothing is exported or reversed twice, and no night is left out, even after a crash or a second run.
@@ -16,6 +18,9 @@ None.
    stray revenue file changes nothing in the books, and the corrected run then succeeds.
 9. An interrupted export, the first night's included, is finished by running the same command again,
    and then reconciles.
+10. A credit leaves each piece at zero or more, with the VAT on what remains, at its first rate.
+11. A package that's canceled or changed to 0.00 leaves no gross and no VAT on any date, category or rate.
+12. A later change never alters an earlier night's files or report.
 
 ## Other rules
 - The layout in legacy/ is the controllers' layout.
@@ -30,7 +35,26 @@ None.
 - A large amount becomes records of 99,999.99 and then a remainder. Its VAT is rounded once, on the
   whole, so one record's may be a cent from the VAT on that record alone.
 - `cancel` undoes the whole sale, also in mid-stay: the nights that were exported are reversed, and the
-  rest are never exported. What the guest still owes is posted again under a new reference.
+  rest are never exported. If the guest still owes something, use `change` instead.
+- A change drops the waiting pieces, tonight's included. Its balance is the new price less the gross of
+  all the sale's records so far.
+- With nights left, the balance is divided and exported like a package sold tonight, even if it's 0.00.
+  A negative one is refused, with the lowest price allowed.
+- With no nights left, a change needs no list prices. A balance of 0.00 makes no record, a positive one
+  is a fee, which is one room piece with tonight's date and rate, and a negative one is a credit.
+- A credit is shared among the exported pieces, fees included, in proportion to what remains of each
+  after earlier credits. Spare cents go as in a package. A piece that took several records is one piece.
+- Each share is a refund with its piece's date, category and first rate, in the order the pieces went
+  out. A share of 0.00 gets no record, and a large one becomes records of -99,999.99 and then a
+  remainder. Each record's VAT is whatever leaves its piece with the VAT on its remaining gross.
+- A change is refused if the sale is unknown, canceled, a single charge, sold tonight or already changed
+  tonight. Any other package can be changed, even after its stay has ended or to the same price, and can
+  be canceled later that night.
+- The old writer is sent nothing for a change, and cancels at the first price. Every change is listed as
+  a difference, even if it has no record.
+- A changed package's later nights and cancellation are explained by its first price and night, with a
+  last line for its latest change. A cancellation that has the old writer's bytes is still no
+  difference, so it has no such line.
 - A sale from before the takeover isn't in the journal, so it can't be canceled. It's undone by posting
   a refund, which is taxed at tonight's rate.
 - A reversal goes in the file of the night of the cancellation, but keeps the date of the record that it
@@ -61,4 +85,5 @@ None.
 - The limits are 999,999,999.99 for a posting, 0.01 to 999,999.99 for a list price, 99.99% for a rate,
   999 nights, 99,999 each of rooms, meals and spa visits in a package, and 999,999 records in a file.
   A hotel's sales and refunds in one night, counted without their signs and with packages in full,
-  can't come to more than those records hold, which is 99,999,890,000.01.
+  can't come to more than those records hold, which is 99,999,890,000.01. A change has a package's
+  limits, so it counts there at its whole new price. Its 999 nights are the nights left.
