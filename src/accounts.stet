@@ -1,29 +1,48 @@
-// An account follows one sale from the night it's posted until it's all exported, or canceled.
+// An account follows one sale from the night it's posted, as it's exported, changed or canceled.
 import bytes { Bytes }
 import time { Date, date_of_epoch_day, epoch_day }
-import ./packages { Package, Part }
-import ./postings { Item }
+import ./credits { credit }
+import ./packages { Package, PackagePrice, Part }
+import ./postings { Change, Item }
 import ./records { Piece, Record, records_for }
 import ./tariff { Tariff }
-import ./terms { Category, Hotel, Rates }
+import ./terms { Amount, Category, Euros, Hotel, Rates }
 
-// `exported` has the sale's records as they first went out, and not their reversals.
+pub data PriceChange { night: Date, price: PackagePrice }
+
+// `item` is as it was first sold. `exported` has the sale's records as they first went out, fees
+// and credits included, and not their reversals.
 pub type Account {
   pub readonly sold_on: Date,
   pub readonly item: Item,
   pub readonly exported: List<Record> = [],
   pub readonly pending: List<Piece>,
   pub readonly is_canceled: Bool = false,
+  pub readonly latest_change: PriceChange? = none,
 }
-  // Every cent of the price has been exported once, or is waiting for its night.
+  // Every cent of the latest price has been exported once, or is waiting for its night.
   claim @is_canceled
-    or @exported.sum(record => record.gross) + @pending.sum(piece => piece.gross) == @item.price()
+    or @exported.sum(record => record.gross) + @pending.sum(piece => piece.gross)
+      == latest_price(@item, @latest_change)
   // Nothing more is exported for a sale that was canceled.
   claim if @is_canceled { @pending.is_empty() }
 
 pub Account is Bytes
 
-pub type Refusal = no_list_price(Category, Date) | past_last_date | already_canceled
+fn latest_price(item: Item, latest_change: PriceChange?) -> Amount {
+  if latest_change is some(change) { change.price } else { item.price() }
+}
+
+pub fn Account.price(self) -> Amount { latest_price(@item, @latest_change) }
+
+pub type Refusal =
+  | no_list_price(Category, Date)
+  | past_last_date
+  | already_canceled
+  | not_a_package
+  | sold_tonight
+  | changed_tonight
+  | price_too_low(lowest: Euros)
 
 // What a package includes on each night of its stay, at that night's list prices.
 pub spec fn included_parts(
@@ -180,6 +199,38 @@ pub fn Account.export_due(edit self, night: Date, rates: Rates) -> List<Record> 
   @exported.extend(records)
   @pending = later
   records
+}
+
+// Replaces the waiting pieces with what's still owed at the new price, and returns tonight's
+// records.
+pub fn Account.change(
+  edit self,
+  night: Date,
+  change: Change,
+  hotel: Hotel,
+  rates: Rates,
+  tariff: Tariff,
+) -> List<Record> {
+  if @is_canceled { fail Refusal.already_canceled }
+  if @item is :single(_, _) { fail Refusal.not_a_package }
+  if @sold_on == night { fail Refusal.sold_tonight }
+  if @latest_change?.night == night { fail Refusal.changed_tonight }
+
+  so_far = @exported.sum(record => record.gross)
+  balance = change.price() - so_far
+  var pieces = List<Piece>(), refunds = List<Record>()
+  match change {
+    :nights_left(_) if balance < 0 => fail Refusal.price_too_low(so_far)
+    :nights_left(rest) => pieces = packages.divide(balance, parts_of(rest, night, hotel, tariff))
+    :no_nights_left(_) if balance > 0 => pieces = [Piece { night, category: :room, gross: balance }]
+    :no_nights_left(_) if balance < 0 => refunds = credit(@exported, -balance)
+    :no_nights_left(_) => {}
+  }
+
+  @latest_change = PriceChange { night, price: change.price() }
+  @pending = pieces
+  @exported.extend(refunds)
+  refunds + @export_due(night, rates)
 }
 
 pub spec fn reversal_of(records: [Record]) -> [Record] {

@@ -26,6 +26,10 @@ pub Refused is Shown {
       :account(:already_canceled) => "the sale was already canceled"
       :account(:no_list_price(category, night)) => "there's no {category.name} price for {night}"
       :account(:past_last_date) => "the stay runs past the year 9999"
+      :account(:not_a_package) => "only a package can be changed"
+      :account(:sold_tonight) => "a package can't be changed on the night it's sold"
+      :account(:changed_tonight) => "the package was already changed tonight"
+      :account(:price_too_low(lowest)) => "with nights left, the lowest price allowed is {lowest}"
     }
 
     "{@hotel} {@reference}: {reason}"

@@ -16,6 +16,16 @@ pub fn Item.price(self) -> Amount {
   }
 }
 
+// Either way, the price is for the whole stay. The rest of the package describes the nights left.
+pub type Change = nights_left(Package) | no_nights_left(PackagePrice)
+
+pub fn Change.price(self) -> PackagePrice {
+  match self {
+    :nights_left(package) => package.price
+    :no_nights_left(price) => price
+  }
+}
+
 pub type Action = sell(Item) | cancel
 
 // A cancellation has the reference of the sale that it cancels.
