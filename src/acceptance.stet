@@ -6,7 +6,9 @@ import ./nights { Night }
 import ./postings { Posting }
 import ./tariff { Tariff }
 
-pub type Status = unsold | sold | canceled
+// A package is `changeable` unless it was sold or changed tonight. Any other live sale is just
+// `sold`.
+pub spec type Status = unsold | sold | changeable(cents_so_far: Int) | canceled
 
 // Every posting is valid, and every stay that has a piece due has rates to tax it by.
 pub spec fn can_close(earlier: [Night], postings: [Posting], date: Date, tariff: Tariff) -> Bool {
@@ -26,7 +28,7 @@ pub spec fn is_valid(
   date: Date,
   tariff: Tariff,
 ) -> Bool {
-  status = status_after(earlier, above, (posting.hotel, posting.reference))
+  status = status_after(earlier, above, (posting.hotel, posting.reference), date)
   tariff.rates.on(posting.hotel, date) is not none and can_post(status, posting, date, tariff)
 }
 
@@ -35,17 +37,28 @@ pub spec fn can_post(status: Status, posting: Posting, date: Date, tariff: Tarif
     :sell(:single(_, _)) => status is :unsold
     :sell(:package(package)) =>
       status is :unsold and is_priced(package, date, posting.hotel, tariff)
-    :cancel => status is :sold
+    :cancel => status is :sold | :changeable(_)
+    :change(:no_nights_left(_)) => status is :changeable(_)
+    :change(:nights_left(rest)) => status is :changeable(cents_so_far)
+      and rest.price.units >= cents_so_far
+      and is_priced(rest, date, posting.hotel, tariff)
   }
 }
 
-pub spec fn status_after(earlier: [Night], postings: [Posting], sale: Sale) -> Status {
+pub spec fn status_after(earlier: [Night], postings: [Posting], sale: Sale, date: Date) -> Status {
   latest = postings.filter(posting => (posting.hotel, posting.reference) == sale).last()
-    else return status_of(account_after(entries_of(earlier, sale)))
+    else return status_of(account_after(entries_of(earlier, sale)), date)
   if latest.action is :cancel { :canceled } else { :sold }
 }
 
-pub spec fn status_of(known: Account?) -> Status {
+pub spec fn status_of(known: Account?, date: Date) -> Status {
   account = known else return :unsold
-  if account.is_canceled { :canceled } else { :sold }
+  if account.is_canceled { return :canceled }
+  if account.item is :package(_)
+      and account.sold_on != date
+      and account.latest_change?.night != date {
+    :changeable(account.exported.sum(record => record.gross).units)
+  } else {
+    :sold
+  }
 }

@@ -18,7 +18,7 @@ pub type Account {
   pub readonly exported: List<Record> = [],
   pub readonly pending: List<Piece>,
   pub readonly is_canceled: Bool = false,
-  pub readonly latest_change: PriceChange? = none,
+  pub readonly latest_change: Box<PriceChange>? = none,  // It's boxed, as few sales have one.
 }
   // Every cent of the latest price has been exported once, or is waiting for its night.
   claim @is_canceled
@@ -29,7 +29,7 @@ pub type Account {
 
 pub Account is Bytes
 
-fn latest_price(item: Item, latest_change: PriceChange?) -> Amount {
+fn latest_price(item: Item, latest_change: Box<PriceChange>?) -> Amount {
   if latest_change is some(change) { change.price } else { item.price() }
 }
 
@@ -227,7 +227,7 @@ pub fn Account.change(
     :no_nights_left(_) => {}
   }
 
-  @latest_change = PriceChange { night, price: change.price() }
+  @latest_change = Box.of(PriceChange { night, price: change.price() })
   @pending = pieces
   @exported.extend(refunds)
   refunds + @export_due(night, rates)

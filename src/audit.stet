@@ -15,7 +15,12 @@ import ./terms { Hotel, Rates, Reference }
 
 pub data Refused { hotel: Hotel, reference: Reference, reason: Reason }
 
-pub type Reason = no_rates | already_sold(Date) | never_sold | account(accounts.Refusal)
+pub type Reason =
+  | no_rates
+  | already_sold(Date)
+  | never_sold
+  | nothing_to_change
+  | account(accounts.Refusal)
 
 pub Refused is Shown {
   fn text(self) -> Text {
@@ -23,6 +28,7 @@ pub Refused is Shown {
       :no_rates => "the hotel has no VAT rates for this night"
       :already_sold(night) => "the reference was already used on {night}"
       :never_sold => "there's no such sale to cancel"
+      :nothing_to_change => "there's no such sale to change"
       :account(:already_canceled) => "the sale was already canceled"
       :account(:no_list_price(category, night)) => "there's no {category.name} price for {night}"
       :account(:past_last_date) => "the stay runs past the year 9999"
@@ -121,14 +127,14 @@ pub fn Audit.close(take self, tariff: Tariff) -> Night {
   spec opening = @accounts
   var sheets = blank_sheets(@date, tariff)
 
-  // Postings come first, so that a stay that's canceled tonight doesn't export tonight's pieces.
+  // Postings come first, so that a cancellation or a change drops tonight's pieces too.
   for i, posting in @postings {
     invariant every done in 0..i {
       is_valid(@recalled, @postings[..done], @postings[done], @date, tariff)
     }
 
     invariant every sale in @mentioned {
-      status_of(@accounts.get(sale)) == status_after(@recalled, @postings[..i], sale)
+      status_of(@accounts.get(sale), @date) == status_after(@recalled, @postings[..i], sale, @date)
     }
 
     invariant every _, each in sheets { has_postings(each, @postings[..i]) }
@@ -139,7 +145,7 @@ pub fn Audit.close(take self, tariff: Tariff) -> Night {
     Posting { hotel, reference, .. } = posting
     prove is_valid(@recalled, @postings[..i], posting, @date, tariff)
       == (sheets.has(hotel)
-        and can_post(status_of(@accounts.get((hotel, reference))), posting, @date, tariff))
+        and can_post(status_of(@accounts.get((hotel, reference)), @date), posting, @date, tariff))
     edit sheet = sheets.get(hotel) else fail Refused { hotel, reference, reason: :no_rates }
     entry = post(edit @accounts, posting, @date, sheet.rates, tariff) catch e {
       reason: Reason = match e {
@@ -218,7 +224,7 @@ fn post(
   tariff: Tariff,
 ) -> Entry {
   spec sale = (posting.hotel, posting.reference)
-  claim succeeds == can_post(status_of((old known).get(sale)), posting, date, tariff)
+  claim succeeds == can_post(status_of((old known).get(sale), date), posting, date, tariff)
   claim if succeeds and tariff.rates.on(posting.hotel, date) == rates {
     follows((old known).get(sale), result, posting.hotel, date, tariff)
   }
@@ -241,6 +247,12 @@ fn post(
       edit account = known.get(key) else fail Reason.never_sold
       records = account.cancel()
       Entry { reference, event: :cancellation, account, records }
+    }
+    :change(change) => {
+      edit account = known.get(key) else fail Reason.nothing_to_change
+      earlier_price = account.price()
+      records = account.change(date, change, hotel, rates, tariff)
+      Entry { reference, event: :change(Box.of(change), earlier_price), account, records }
     }
   }
 }

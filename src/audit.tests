@@ -131,3 +131,47 @@ test "sales of any kind and size are closed or refused in little memory" (millio
   outcome = outcome_in_little_memory(rows)
   expect if millions < 10 { outcome == "closed" } else { outcome.contains("than a file can hold") }
 }
+
+const extension = "LIS1,P-1,change,324.50,2,,,"
+
+test "a change stands at its posting's place, and a stay that has ended can go on" {
+  revival = "LIS1,P-1,change,544.50,2,,,"
+  nights = close_nights([[stay], [extension, "LIS1,F-1,room,106,,,,"], [], [], [revival], [], []])
+  expect nights[1..].map(lines) == [
+    ["LIS1 P-1 9 room 106.00 6.00", "LIS1 F-1 9 room 106.00 6.00"],
+    ["LIS1 P-1 10 room 106.00 9.64"],
+    [],
+    ["LIS1 P-1 12 room 110.00 10.00"],
+    ["LIS1 P-1 13 room 110.00 10.00"],
+    [],
+  ]
+}
+
+test "only an uncanceled package from an earlier night is changed, once a night" {
+  cancel = "LIS1,P-1,cancel,,,,,"
+  change = each(extension, "LIS1,P-1,change,112.50,0,,,")
+  canceled = "LIS1 P-1: the sale was already canceled"
+  expect refusal([["FNC1,P-1,package,300,3,,,"], [change]])
+    == "LIS1 P-1: there's no such sale to change"
+  expect refusal([[stay], [cancel], [change]]) == canceled
+  expect refusal([[stay], [cancel, change]]) == canceled
+  expect refusal([["LIS1,P-1,room,106,,,,"], [change]]) == "LIS1 P-1: only a package can be changed"
+  expect refusal([[stay, change]]) == "LIS1 P-1: a package can't be changed on the night it's sold"
+  expect refusal([[stay], [change, change]]) == "LIS1 P-1: the package was already changed tonight"
+  expect refusal([[stay], [change], [change, cancel]]) == "accepted"
+}
+
+test "a night knows each field of the changes that it was made from" {
+  night = close_nights([[stay], [extension]])[1]
+  cells = each(
+    "324.50,2,1,0,0",
+    "324.51,2,,,",
+    "324.50,0,,,",
+    "324.50,3,,,",
+    "324.50,2,2,,",
+    "324.50,2,,1,",
+    "324.50,2,,,1",
+  )
+  again = read_postings(postings_csv(9, ["LIS1,P-1,change,{cells}"]), january(9))
+  expect night.was_made_from(again) == (cells == "324.50,2,1,0,0")
+}

@@ -1,12 +1,14 @@
 // Says why an entry's lines aren't the ones that the old writer writes.
+import ./accounts { PriceChange }
 import ./legacy { OldCategory, OldPosting }
 import ./nights { Entry }
 import ./records { field_limit, total, vat_in }
 import ./terms { Category, Euros, Rate, Rates, Sum }
 
-// What the old writer would have been sent. It hears nothing of a package's later nights.
+// What the old writer would have been sent. It hears nothing of a package's later nights or
+// changes.
 pub fn old_posting(entry: Entry) -> OldPosting? {
-  if entry.event is :later_night { return none }
+  if entry.event is :later_night | :change(_, _) { return none }
   category: OldCategory = match entry.account.item {
     :single(:room, _) => :room
     :single(:meal, _) => :meal
@@ -30,6 +32,8 @@ pub type Cause =
   | too_large
   | vat_too_large(Euros)
   | rate_changed(category: Category, first: Rate, tonight: Rate)
+  | price_changed(earlier_price: Euros)
+  | changed_before(PriceChange)
 
 // The known causes that apply to an entry. If there's none, its bytes have to be the old writer's.
 pub fn causes(entry: Entry, rates: Rates) -> List<Cause> {
@@ -38,7 +42,19 @@ pub fn causes(entry: Entry, rates: Rates) -> List<Cause> {
     result.is_empty() == (-99_999.99 <= amount <= 99_999.99)
   }
 
-  if entry.event is :later_night { return [:later_night] }
+  var found: List<Cause> = match entry.event {
+    :sale => return causes_in_line(entry, rates)
+    :change(_, earlier_price) => return [:price_changed(earlier_price)]
+    :cancellation => causes_in_line(entry, rates)
+    :later_night => [:later_night]
+  }
+
+  if entry.account.latest_change is some(change) { found.push(:changed_before(change)) }
+  found
+}
+
+// Why a sale or a cancellation may differ from the line that the old writer has for it.
+fn causes_in_line(entry: Entry, rates: Rates) -> List<Cause> {
   var found = List<Cause>()
   if entry.account.item is :package(_) {
     found.push(if entry.event is :sale { :package_divided } else { :package_reversed })
@@ -85,10 +101,16 @@ pub fn Cause.explain(self, entry: Entry, old_line: Sum) -> Text {
       "VAT of {vat} is too large for one field. The old writer keeps only {old_line.vat.abs()}."
     :rate_changed(category, first, tonight) => "The {category.name} VAT is reversed at {first}%, as first exported. Tonight's rate is {tonight}%, "
       + "and the old writer uses only tonight's rates."
+    :price_changed(earlier_price) =>
+      "The price is changed from {earlier_price} to {entry.account.price()}, "
+        + "with {by_category(entry)} tonight, and {later} on later nights. "
+        + "The old writer hears of no changes."
+    :changed_before(change) => "Its price was changed to {change.price} on {change.night}."
   }
 }
 
 fn by_category(entry: Entry) -> Text {
+  if entry.records.is_empty() { return "nothing" }
   Category.all
     .filter_map(category => {
       records = entry.records.filter(record => record.category == category)

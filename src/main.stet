@@ -19,7 +19,7 @@ type Command =
 
 data Export {
   books: cli.File,     // the folder for the nightly files and their journal
-  postings: cli.File,  // the night's charges, packages and cancellations
+  postings: cli.File,  // the night's charges, packages, changes and cancellations
   rates: cli.File,     // each hotel's VAT rates
   prices: cli.File,    // each hotel's list prices, by which packages are divided
   first_night: Bool,   // start new books with this night

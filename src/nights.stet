@@ -2,12 +2,13 @@
 import time { Date }
 import ./accounts { Account }
 import ./layout { Detail }
-import ./postings { Posting }
+import ./postings { Change, Posting }
 import ./records { Record }
 import ./revenue_file { Writer }
-import ./terms { Hotel, Rates, Reference }
+import ./terms { Amount, Hotel, Rates, Reference }
 
-pub type Event = sale | cancellation | later_night
+// A change is boxed, so that other entries needn't have room for one.
+pub type Event = sale | cancellation | later_night | change(to: Box<Change>, earlier_price: Amount)
 
 // `account` is as the event left it, and `records` are what the event put in the file.
 pub data Entry { reference: Reference, event: Event, account: Account, records: List<Record> }
@@ -31,6 +32,7 @@ pub fn Entry.posting(self, hotel: Hotel) -> Posting? {
     :sale => Posting { hotel, reference: @reference, action: :sell(@account.item) }
     :cancellation => Posting { hotel, reference: @reference, action: :cancel }
     :later_night => none
+    :change(change, _) => Posting { hotel, reference: @reference, action: :change(change) }
   }
 }
 

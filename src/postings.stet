@@ -26,12 +26,12 @@ pub fn Change.price(self) -> PackagePrice {
   }
 }
 
-pub type Action = sell(Item) | cancel
+pub type Action = sell(Item) | cancel | change(Change)
 
-// A cancellation has the reference of the sale that it cancels.
+// A cancellation or a change has the reference of its sale.
 pub data Posting { hotel: Hotel, reference: Reference, action: Action }
 
-type Kind = room | meal | spa | package | cancel
+type Kind = room | meal | spa | package | cancel | change
 
 data Row is csv.Csv {
   night: Date,
@@ -39,8 +39,8 @@ data Row is csv.Csv {
   reference: Reference,
   kind: Kind,
   amount: Amount?,
-  nights: Nights?,
-  rooms: Rooms?,
+  nights: Int?,
+  rooms: Count?,
   meals: Count?,
   spa_visits: Count?,
 }
@@ -68,12 +68,7 @@ pub fn read_postings(text: Str, night: Date) -> List<Posting> {
 }
 
 fn Row.action(self) -> Action {
-  has_counts =
-    @nights is not none or @rooms is not none or @meals is not none or @spa_visits is not none
-  if has_counts and @kind is not :package {
-    fail BadRow { reason: "only a package has nights, rooms, meals or spa visits" }
-  }
-
+  @check_counts()
   match @kind {
     :room => :sell(:single(:room, @required_amount()))
     :meal => :sell(:single(:meal, @required_amount()))
@@ -81,6 +76,27 @@ fn Row.action(self) -> Action {
     :package => :sell(:package(@package()))
     :cancel if @amount is none => :cancel
     :cancel => fail BadRow { reason: "a cancellation undoes the whole sale, so it takes no amount" }
+    :change if @nights is none => fail BadRow { reason: "a change needs its number of nights left" }
+    :change if @nights == 0 => :change(:no_nights_left(@package_price()))
+    :change => :change(:nights_left(@package()))
+  }
+}
+
+// These limits depend on the kind, so the columns' types can't have them.
+fn Row.check_counts(self) {
+  counts = [@nights, @rooms, @meals, @spa_visits]
+  if @kind is :change and @nights == 0 {
+    if counts.all(count => count is none or count == 0) { return }
+    fail BadRow { reason: "a change with no nights left has no rooms, meals or spa visits" }
+  }
+
+  if @nights is some(nights) and Nights.of(nights) is none {
+    fail BadRow { reason: "nights: must be {if @kind is :change { 0 } else { 1 }} to 999" }
+  }
+
+  if @rooms == 0 { fail BadRow { reason: "rooms: must be at least 1" } }
+  if counts.any(count => count is not none) and @kind is not :package | :change {
+    fail BadRow { reason: "only a package has nights, rooms, meals or spa visits" }
   }
 }
 
@@ -88,9 +104,13 @@ fn Row.required_amount(self) -> Amount {
   @amount else fail BadRow { reason: "the amount is missing" }
 }
 
-fn Row.package(self) -> Package {
-  price = PackagePrice.of(@required_amount())
+fn Row.package_price(self) -> PackagePrice {
+  PackagePrice.of(@required_amount())
     else fail BadRow { reason: "a package's price can't be negative" }
+}
+
+fn Row.package(self) -> Package {
+  price = @package_price()
   nights = @nights else fail BadRow { reason: "a package needs its number of nights" }
   Package {
     price,

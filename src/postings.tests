@@ -69,3 +69,35 @@ test "each hotel may sell as much as a full file holds, and not a cent more" {
     message: "FNC1's sales and refunds come to more than a file can hold, on line 202",
   }
 }
+
+test "a change has a package's defaults, or no nights left" {
+  expect action_of("change,500,3,2,6,1")
+    == :change(:nights_left(Package { price: 500, nights: 3, rooms: 2, meals: 6, spa_visits: 1 }))
+  expect action_of("change,0,999,,,")
+    == :change(:nights_left(Package { price: 0, nights: 999, rooms: 1, meals: 0, spa_visits: 0 }))
+  expect action_of("change,500,0,{each("", "0")},{each("", "0")},{each("", "0")}")
+    == :change(:no_nights_left(500))
+}
+
+test "a change's bad fields are refused as a package's are" {
+  cells = each(",2,,,", "-1,2,,,", "1.005,2,,,", "5,2,0,,", "5,2,100000,,", "5,2,,-1,", "5,x,,,")
+  expect problem("change,{cells}") == problem("package,{cells}")
+  expect problem("change,{cells}") != "accepted"
+}
+
+test "only a change may have no nights, and then it has nothing else" {
+  expect problem("package,5,{each(-1, 0, 1000)},,,") == "nights: must be 1 to 999"
+  expect problem("change,5,{each(-1, 1000)},,,") == "nights: must be 0 to 999"
+  expect problem("change,5,,,,") == "a change needs its number of nights left"
+  expect problem("change,,0,,,") == "the amount is missing"
+  expect problem("change,-0.01,0,,,") == "a package's price can't be negative"
+  expect problem("change,5,0,{each("1,,", ",1,", ",,1")}")
+    == "a change with no nights left has no rooms, meals or spa visits"
+}
+
+test "changes whose fees could fill the memory are refused as they're read" {
+  rows = List.filled_by(100, i => "2027-01-08,LIS1,P-{i},change,999999999.99,0,,,\n")
+  expect read_postings(header + rows.join(""), january(8)) fails BadInput {
+    message: "LIS1's sales and refunds come to more than a file can hold, on line 101",
+  }
+}

@@ -59,12 +59,14 @@ pub fn reconcile(sheet: Sheet, date: Date, file: [u8]) -> Reconciliation {
   var at = 1, old_at = 1
   var differences = List<Difference>(), unchanged_postings = 0, explained = Sum {}
   for entry in sheet.entries {
-    old_count = if entry.event is :later_night { 0 } else { 1 }
+    old_count = if entry.event is :later_night | :change(_, _) { 0 } else { 1 }
     lines = lines_at(file, at, entry.records.size)
     old_line = lines_at(old_file, old_at, old_count)
     at += entry.records.size
     old_at += old_count
-    if lines == old_line {
+
+    // A change with no record has no line in either file, but is still listed.
+    if old_count > 0 and lines == old_line {
       unchanged_postings += 1
       continue
     }

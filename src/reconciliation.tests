@@ -138,3 +138,40 @@ test "the old writer isn't said to have booked all of a package that was too lar
         + "The old writer booked it on 2027-01-08, without the digits that didn't fit.",
     )
 }
+
+test "a change is a difference even with no record, and starts from the price before it" {
+  expect only_difference([[stay], ["LIS1,F-1,change,200,0,,,"], ["LIS1,F-1,change,200,0,,,"]])
+    == (
+      0,
+      0,
+      "The price is changed from 200.00 to 200.00, with nothing tonight, and 0.00 on later nights. "
+        + "The old writer hears of no changes.",
+    )
+}
+
+test "a package that's changed and then canceled is canceled at its first price" {
+  result = reconciled([
+    [stay],
+    ["LIS1,F-1,change,112.50,0,,,"],
+    ["LIS1,F-1,change,110112.50,0,,,", cancel],
+  ])
+  expect result.old_totals.details == 1 and result.old_totals.overall().gross == -300
+  expect result.differences.map(difference => difference.explanations) == [
+    [
+      "The price is changed from 112.50 to 110112.50, with room 110000.00 tonight, and 0.00 on later nights. "
+        + "The old writer hears of no changes.",
+    ],
+    [
+      "A canceled package of 300.00 reverses what was exported: room -110075.00, spa -37.50. "
+        + "The old writer reverses the whole price as a room.",
+      "The room VAT is reversed at 6.00%, as first exported. Tonight's rate is 10.00%, "
+        + "and the old writer uses only tonight's rates.",
+      "Its price was changed to 110112.50 on 2027-01-10.",
+    ],
+  ]
+}
+
+test "a changed package's cancellation is no difference if it has the old writer's bytes" {
+  result = reconciled([["LIS1,F-1,package,106,1,,,"], ["LIS1,F-1,change,106,0,,,", cancel]])
+  expect result.unchanged_postings == 1 and result.differences.size == 1
+}
