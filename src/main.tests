@@ -1,8 +1,10 @@
 // These tests run the real main on a simulated machine.
+import codec
 import server/scenarios {
   CommandResult, check_all_or_nothing, check_concurrent, main_host, read_file, read_file_bytes,
   remove_file, run_command, write_file,
 }
+import ./changed_stays
 import ./model { Model, parse_detail }
 import ./samples { january, postings_csv, prices_csv, prices_header, rates_csv, rates_header }
 import ./terms { Euros }
@@ -750,5 +752,88 @@ test "a stay goes out in full, though each of the owner's three slips is made" w
 
     write_file("books/2027-01-09/LIS1-copy.REV", "a stray copy\n")
     expect_harmless_refusal(reconcile_command(9), strays_on(9, "LIS1-copy.REV"))
+  })
+}
+
+fn command_for(case: changed_stays.Case) -> Text {
+  rows = case.rows.map(row => "{case.night},{row}\n")
+  write_file("postings", postings_csv(8, []) + rows.join(""))
+  "export {case.night} --books books --postings postings --rates rates --prices prices"
+    + if case.night == "2027-01-30" { " --first-night" } else { "" }
+}
+
+test "the owner's stays are changed, and every night then repeats and reconciles as it was"
+    with scenarios {
+  with_tool(() => {
+    write_file("rates", rates_header + changed_stays.rates)
+    write_file("prices", prices_header + changed_stays.prices)
+    for case in changed_stays.cases {
+      match case.outcome {
+        :report(report) => expect run_command(command_for(case)) == CommandResult { stdout: report }
+        :refusal(message) => expect_harmless_refusal(command_for(case), message)
+      }
+    }
+
+    file = read_file("books/2027-02-02/LIS1.rev") else panic("it was exported")
+    expect file.lines().has(`D20270130P-1         ROOM0600000000J000000}`)
+
+    first_files = files_in_books()
+    for case in changed_stays.cases {
+      :report(report) = case.outcome else {
+        expect run_command(command_for(case))
+          == refused("{case.night} was already exported, with other postings")
+        continue
+      }
+
+      expect run_command(command_for(case)).stdout == report and files_in_books() == first_files
+      expect run_command("reconcile {case.night} --books books") == CommandResult { stdout: report }
+    }
+  })
+}
+
+fn files_in_books() -> Map<Text, List<u8>> {
+  var files = disk_contents().0
+  files.retain((path, _) => path.starts_with("books/"))
+  expect not files.is_empty()
+  files
+}
+
+// The page for `old_stay` on January 8, as the program wrote it before there were changes.
+const old_stay = "LIS1,P-1,package,300000,2,1,0,1"
+
+const old_page = "8d730b69825b58bf79195a51822b0897f0195a51a103511b527eabed444c495331838705a48cf4b3"
+  + "19580219140519fc08a104af2eb6921ba913eec0b0eda305e432c166bf795e8df3cd1958021a15a3"
+  + "08195a51c087051a7f96981958021a38ba01195a51c087051a81841e19fc081a9f1e11195a51c0f4"
+  + "b31a808d5b43502d3185d2512a8cdeace4e083e6195a5100c1c0ba859414bb286e4ebee822eb0001"
+  + "1b80c3c9010102a305e432c166bf795e8df3cd1958021a15a308195a51c087051a7f96981958021a"
+  + "38ba01195a51c087051a81841e19fc081a9f1e11195a51c0f4b31a808d5ba103bf795e8df3cd195b"
+  + "51c087051a001bb7"
+
+test "a package in books from before there were changes can be changed" with scenarios {
+  with_tool(() => {
+    write_file("books/journal/2027-01-08", codec.from_hex(old_page) else panic("it's hex"))
+    expect try_export(8, [old_stay]).exit_code == 0
+    expect details(8) == [
+      `D20270108P-1         ROOM0600999999I056603G`,
+      `D20270108P-1         ROOM0600200000A011320H`,
+      `D20270108P-1         SPA 2300600000{112195A`,
+    ]
+
+    // The room's two records are one piece, so it gets one refund.
+    export_night(9, ["LIS1,P-1,change,179700,0,,,"])
+    expect details(9) == [
+      `D20270108P-1         ROOM0600002000}000113K`,
+      `D20270108P-1         SPA 2300001000}000187}`,
+    ]
+  })
+}
+
+test "whatever fails, a credit is exported once or can be run again" with scenarios {
+  with_tool(() => {
+    start_books([stay])
+    check_all_or_nothing(export_command(9, ["LIS1,P-1,change,100,0,,,"]), reads: [
+      reconcile_command(8),
+      reconcile_command(9),
+    ])
   })
 }
