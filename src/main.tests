@@ -642,10 +642,15 @@ type Cents = Int where 0 <= it <= 25_000_000
 type Few = Int where 0 <= it <= 5
 type Hundredths = Int where 0 <= it <= 9999
 
+// A change's price, by how it compares with what has gone out.
+type NewPrice = any_price(Cents) | a_little_more(Few) | a_little_less(Few) | nearly_free(Few)
+
 type Step =
   | charge(Sale, Column, Cents, is_refund: Bool)
   | package(Sale, Cents, extra_nights: Few, extra_rooms: Few, meals: Few, spa_visits: Few)
   | cancel(Sale)
+  | stay_on(Sale, NewPrice, extra_nights: Few, extra_rooms: Few, meals: Few, spa_visits: Few)
+  | leave(Sale, NewPrice)
   | set_rate(Column, Hundredths)
   | set_price(Column, Hundredths)
 
@@ -665,8 +670,34 @@ fn take_step(edit expected: Model, step: Step) -> Text? {
       expected.cancel("S{sale}")
       "LIS1,S{sale},cancel,,,,,"
     }
+    :stay_on(sale, price, nights, rooms, meals, visits) =>
+      change_step(edit expected, sale, price, nights + 1, [rooms + 1, meals, visits])
+    :leave(sale, price) => change_step(edit expected, sale, price, 0, [0, 0, 0])
     else => none
   }
+}
+
+fn change_step(
+  edit expected: Model,
+  sale: Sale,
+  price: NewPrice,
+  nights: Int,
+  counts: model.Triple,
+) -> Text? {
+  references = expected.changeable()
+  if references.is_empty() { return none }
+  reference = references[sale % references.size]
+  so_far = expected.gross_so_far(reference)
+  cents: Int = match price {
+    :any_price(whole) => whole
+    :a_little_more(few) => so_far + few
+    :a_little_less(few) => so_far - few
+    :nearly_free(few) => few
+  }
+
+  if cents < if nights == 0 { 0 } else { so_far } { return none }
+  expected.change(reference, cents, nights, counts)
+  "LIS1,{reference},change,{Euros.units(cents)},{nights},{counts[0]},{counts[1]},{counts[2]}"
 }
 
 fn table_row(hundredths: [Int]) -> Text {

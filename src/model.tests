@@ -9,6 +9,9 @@ const codes: List<Text> = ["ROOM", "MEAL", "SPA"]
 
 data Due { day: Int, reference: Text, category: Int, gross: Int }
 
+// A piece that has gone out. Its gross is what remains after credits.
+data Sent { piece: Due, rate: Int }
+
 pub type Model {
   pub day: Int,
   pub rates: Triple,
@@ -16,7 +19,9 @@ pub type Model {
   pub tonight: List<Line> = [],
   pub sold: Set<Text> = Set(),
   pub canceled: Set<Text> = Set(),
+  priced_on: Map<Text, Int> = Map(),
   waiting: List<Due> = [],
+  sent: List<Sent> = [],
   history: List<Line> = [],
 }
 
@@ -31,6 +36,7 @@ pub fn Model.charge(edit self, reference: Str, category: Int, gross: Int) {
 
 pub fn Model.package(edit self, reference: Str, price: Int, nights: Int, counts: Triple) {
   @sold.add(reference)
+  @priced_on[reference] = @day
 
   // Meals and spa visits are dealt out like cards.
   var nightly = List.filled(nights, [counts[0], 0, 0])
@@ -47,7 +53,14 @@ pub fn Model.package(edit self, reference: Str, price: Int, nights: Int, counts:
     }
   }
 
-  // Each spare cent goes to the piece that's furthest below its exact share.
+  share_out(price, values, edit dues)
+  for due in dues {
+    if due.day == @day { @write(due) } else { @waiting.push(due) }
+  }
+}
+
+// Each spare cent goes to the piece that's furthest below its exact share.
+fn share_out(price: Int, values: [Int], edit dues: List<Due>) {
   whole = values.sum()
   for i in 0..dues.size { dues[i].gross = price * values[i] / whole }
   while dues.sum(due => due.gross) < price {
@@ -61,9 +74,46 @@ pub fn Model.package(edit self, reference: Str, price: Int, nights: Int, counts:
 
     dues[best].gross += 1
   }
+}
 
-  for due in dues {
-    if due.day == @day { @write(due) } else { @waiting.push(due) }
+pub fn Model.changeable(self) -> List<Text> {
+  @priced_on.keys()
+    .filter(reference => @priced_on[reference] < @day and not @canceled.has(reference))
+}
+
+pub fn Model.gross_so_far(self, reference: Str) -> Int {
+  @history.filter(line => line.1 == reference).sum(line => line.4)
+}
+
+pub fn Model.change(edit self, reference: Str, price: Int, nights: Int, counts: Triple) {
+  @priced_on[reference] = @day
+  @waiting.retain(due => due.reference != reference)
+  balance = price - @gross_so_far(reference)
+  if nights > 0 {
+    @package(reference, balance, nights, counts)
+  } else if balance > 0 {
+    @charge(reference, 0, balance)
+  } else if balance < 0 {
+    @credit(reference, -balance)
+  }
+}
+
+fn Model.credit(edit self, reference: Str, amount: Int) {
+  var shares = @sent.map(sent => sent.piece)
+  values = shares.map(piece => if piece.reference == reference { piece.gross } else { 0 })
+  share_out(amount, values, edit shares)
+  for i, share in shares {
+    var owed = share.gross
+    while owed > 0 {
+      cents = min(owed, 9_999_999)
+      (had, rate) = (@sent[i].piece.gross, @sent[i].rate)
+      vat = vat_on(had - cents, rate) - vat_on(had, rate)
+      line = (share.day, share.reference, codes[share.category], rate, -cents, vat)
+      @tonight.push(line)
+      @history.push(line)
+      @sent[i].piece.gross -= cents
+      owed -= cents
+    }
   }
 }
 
@@ -86,6 +136,7 @@ pub fn Model.close(edit self) -> List<Line> {
 
 fn Model.write(edit self, due: Due) {
   rate = @rates[due.category]
+  @sent.push(Sent { piece: due, rate })
   sign = if due.gross < 0 { -1 } else { 1 }
   var left = due.gross.abs()
   loop {
