@@ -21,6 +21,16 @@ pub fn total(records: [Record]) -> Sum {
   Sum { gross: records.sum(record => record.gross), vat: records.sum(record => record.vat) }
 }
 
+// The VAT in a gross that isn't negative, both in cents.
+pub spec fn vat_on(cents: Int, rate: Rate) -> Int {
+  opaque
+
+  claim if cents == 0 { result == 0 }
+
+  whole = 10_000 + rate.units
+  (2 * cents * rate.units + whole) / (2 * whole)
+}
+
 // The VAT that's included in a gross amount.
 pub fn vat_in(gross: Amount, rate: Rate) -> Amount {
   // It's the nearest cent to gross × rate / (100% + rate), and half a cent rounds away from zero.
@@ -28,6 +38,7 @@ pub fn vat_in(gross: Amount, rate: Rate) -> Amount {
   spec excess = 2 * (result.units * whole - gross.units * rate.units)
   claim if gross >= 0 { -whole < excess <= whole } else { -whole <= excess < whole }
   claim 0 <= result <= gross or gross <= result <= 0
+  claim if gross >= 0 { result.units == vat_on(gross.units, rate) }
 
   gross.mul_div(rate.units, 10_000 + rate.units, :half_up) else panic("VAT is less than the gross")
 }
