@@ -54,11 +54,6 @@ pub spec fn status_after(earlier: [Night], postings: [Posting], sale: Sale, date
 pub spec fn status_of(known: Account?, date: Date) -> Status {
   account = known else return :unsold
   if account.is_canceled { return :canceled }
-  if account.item is :package(_)
-      and account.sold_on != date
-      and account.latest_change?.night != date {
-    :changeable(account.exported.sum(record => record.gross).units)
-  } else {
-    :sold
-  }
+  if not account.is_changeable(date) { return :sold }
+  :changeable(account.exported.sum(record => record.gross).units)
 }

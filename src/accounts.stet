@@ -1,7 +1,7 @@
 // An account follows one sale from the night it's posted, as it's exported, changed or canceled.
 import bytes { Bytes }
 import time { Date, date_of_epoch_day, epoch_day }
-import ./credits { credit }
+import ./credits { credit, is_credit }
 import ./packages { Package, PackagePrice, Part }
 import ./postings { Change, Item }
 import ./records { Piece, Record, records_for }
@@ -88,7 +88,7 @@ pub fn Account.open(night: Date, item: Item, hotel: Hotel, tariff: Tariff) -> Ac
     result.item == item and result.exported.is_empty() and not result.is_canceled
   }
 
-  claim if succeeds { result.sold_on == night }
+  claim if succeeds { result.sold_on == night and result.latest_change is none }
   claim if item is :single(category, gross) {
     succeeds and result.pending == [Piece { night, category, gross }]
   }
@@ -182,6 +182,7 @@ pub fn Account.export_due(edit self, night: Date, rates: Rates) -> List<Record> 
   claim @exported == old @exported + result
   claim @pending == (old @pending).filter(piece => piece.night > night)
   claim @sold_on == old @sold_on and @item == old @item and @is_canceled == old @is_canceled
+  claim @latest_change == old @latest_change
   claim if old @is_canceled { result.is_empty() }
 
   var records = List<Record>(), later = List<Piece>()
@@ -201,6 +202,59 @@ pub fn Account.export_due(edit self, night: Date, rates: Rates) -> List<Record> 
   records
 }
 
+// The records are those of the pieces that are due, and the other pieces are left waiting.
+pub spec fn exports(
+  pieces: [Piece],
+  records: [Record],
+  waiting: [Piece],
+  night: Date,
+  rates: Rates,
+) -> Bool {
+  records == records_due(pieces, night, rates)
+    and waiting == pieces.filter(piece => piece.night > night)
+}
+
+// Whether these records and waiting pieces settle a change's balance, after the records `exported`.
+pub spec fn settles(
+  change: Change,
+  exported: [Record],
+  records: [Record],
+  waiting: [Piece],
+  night: Date,
+  hotel: Hotel,
+  rates: Rates,
+  tariff: Tariff,
+) -> Bool {
+  opaque
+
+  balance = change.price() - exported.sum(record => record.gross)
+  match change {
+    :nights_left(rest) => 0 <= balance <= 999_999_999.99
+      and Account.open(
+        night,
+        :package(Package { ..rest, price: balance }),
+        hotel,
+        tariff,
+      ) returns opened
+      and exports(opened.pending, records, waiting, night, rates)
+    :no_nights_left(_) if balance > 0 => balance <= 999_999_999.99
+      and exports(
+        [Piece { night, category: :room, gross: balance }],
+        records,
+        waiting,
+        night,
+        rates,
+      )
+    :no_nights_left(_) if balance < 0 =>
+      is_credit(records, exported, -balance.units) and waiting.is_empty()
+    :no_nights_left(_) => records.is_empty() and waiting.is_empty()
+  }
+}
+
+pub spec fn Account.is_changeable(self, night: Date) -> Bool {
+  not @is_canceled and @item is :package(_) and @sold_on != night and @latest_change?.night != night
+}
+
 // Replaces the waiting pieces with what's still owed at the new price, and returns tonight's
 // records.
 pub fn Account.change(
@@ -211,6 +265,24 @@ pub fn Account.change(
   rates: Rates,
   tariff: Tariff,
 ) -> List<Record> {
+  claim succeeds
+    == ((old self).is_changeable(night)
+      and if change is :nights_left(rest) {
+        rest.price >= (old @exported).sum(record => record.gross)
+          and is_priced(rest, night, hotel, tariff)
+      })
+
+  claim if succeeds {
+    settles(change, old @exported, result, @pending, night, hotel, rates, tariff)
+  }
+
+  claim if succeeds { @exported == old @exported + result }
+  claim if succeeds {
+    @latest_change?.night == night and @price() == change.price()
+  }
+
+  claim @sold_on == old @sold_on and @item == old @item and @is_canceled == old @is_canceled
+
   if @is_canceled { fail Refusal.already_canceled }
   if @item is :single(_, _) { fail Refusal.not_a_package }
   if @sold_on == night { fail Refusal.sold_tonight }
@@ -221,7 +293,10 @@ pub fn Account.change(
   var pieces = List<Piece>(), refunds = List<Record>()
   match change {
     :nights_left(_) if balance < 0 => fail Refusal.price_too_low(so_far)
-    :nights_left(rest) => pieces = packages.divide(balance, parts_of(rest, night, hotel, tariff))
+    :nights_left(rest) => {
+      package = Package { ..rest, price: balance }
+      pieces = Account.open(night, :package(package), hotel, tariff).pending
+    }
     :no_nights_left(_) if balance > 0 => pieces = [Piece { night, category: :room, gross: balance }]
     :no_nights_left(_) if balance < 0 => refunds = credit(@exported, -balance)
     :no_nights_left(_) => {}
@@ -241,7 +316,7 @@ pub spec fn reversal_of(records: [Record]) -> [Record] {
 pub fn Account.cancel(edit self) -> List<Record> {
   claim fails == old @is_canceled
   claim @is_canceled and @exported == old @exported
-  claim @sold_on == old @sold_on and @item == old @item
+  claim @sold_on == old @sold_on and @item == old @item and @latest_change == old @latest_change
   claim if succeeds { result == reversal_of(@exported) }
   claim if succeeds {
     result.size == @exported.size and every i, first in @exported {

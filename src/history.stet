@@ -1,12 +1,12 @@
 // What the journal's nights say about one sale. The audit is proved against this, which looks at
 // every entry and forgets nothing.
 import time { Date }
-import ./accounts { Account, records_due, reversal_of }
+import ./accounts { Account, exports, reversal_of, settles }
 import ./nights { Entry, Night, Sheet }
 import ./postings { Posting }
 import ./records { Piece, Record }
 import ./tariff { Tariff }
-import ./terms { Hotel, Rates, Reference }
+import ./terms { Euros, Hotel, Reference }
 
 pub type Sale = (Hotel, Reference)
 
@@ -61,29 +61,35 @@ pub spec fn follows(
   if entry.account.is_canceled != (entry.event is :cancellation) { return false }
   match (entry.event, known) {
     (:sale, none) => entry.account.sold_on == date
+      and entry.account.latest_change is none
       and entry.account.exported == entry.records
       and Account.open(date, entry.account.item, hotel, tariff) returns opened
-      and exports(opened.pending, entry, date, rates)
+      and exports(opened.pending, entry.records, entry.account.pending, date, rates)
     (:later_night, some(account)) => is_same_sale(account, entry.account)
       and is_due(account, date)
+      and entry.account.latest_change == account.latest_change
       and entry.account.exported == account.exported + entry.records
-      and exports(account.pending, entry, date, rates)
+      and exports(account.pending, entry.records, entry.account.pending, date, rates)
     (:cancellation, some(account)) => is_same_sale(account, entry.account)
       and not account.is_canceled
+      and entry.account.latest_change == account.latest_change
       and entry.account.exported == account.exported
       and entry.records == reversal_of(account.exported)
+    (:change(change, earlier_price), some(account)) => is_same_sale(account, entry.account)
+      and account.is_changeable(date)
+      and earlier_price == account.price()
+      and entry.account.price() == change.price()
+      and entry.account.latest_change?.night == date
+      and entry.account.exported == account.exported + entry.records
+      and settles(
+        change, account.exported, entry.records, entry.account.pending, date, hotel, rates, tariff,
+      )
     else => false
   }
 }
 
 pub spec fn is_due(known: Account?, date: Date) -> Bool {
   known is some(account) and account.pending.any(piece => piece.night <= date)
-}
-
-// The entry has the records of the pieces that are due, and leaves the others waiting.
-pub spec fn exports(pieces: [Piece], entry: Entry, date: Date, rates: Rates) -> Bool {
-  entry.records == records_due(pieces, date, rates)
-    and entry.account.pending == pieces.filter(piece => piece.night > date)
 }
 
 pub spec fn is_same_sale(a: Account, b: Account) -> Bool {
@@ -94,6 +100,16 @@ pub spec fn is_same_sale(a: Account, b: Account) -> Bool {
 pub spec fn has_postings(sheet: Sheet, postings: [Posting]) -> Bool {
   sheet.entries.filter_map(entry => entry.posting(sheet.hotel))
     == postings.filter(posting => posting.hotel == sheet.hotel)
+}
+
+// The price in a sale's latest change, or else the one that it was sold for.
+pub spec fn posted_price(entries: [Entry]) -> Euros {
+  entry = entries.last() else return 0
+  match entry.event {
+    :sale => entry.account.item.price()
+    :change(change, _) => change.price()
+    :cancellation | :later_night => posted_price(entries[..entries.size - 1])
+  }
 }
 
 // What the controllers have had of one sale, after any number of nights that `Audit.close` made one
@@ -110,7 +126,7 @@ pub proof fn every_cent_goes_out_once(journal: [Night], tariffs: [Tariff], sale:
       sent.sum(record => record.gross) == 0 and sent.sum(record => record.vat) == 0
     } else {
       sent.sum(record => record.gross) + account.pending.sum(piece => piece.gross)
-        == entries[0].account.item.price()
+        == posted_price(entries)
     }
   }
 
@@ -136,6 +152,7 @@ pub spec fn is_accounted_for(entries: [Entry]) -> Bool {
   reversal = if account.is_canceled { reversal_of(account.exported) } else { [] }
   entries.flat_map(entry => entry.records) == account.exported + reversal
     and account.item == entries[0].account.item
+    and account.price() == posted_price(entries)
 }
 
 proof fn stays_accounted_for(
