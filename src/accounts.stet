@@ -82,6 +82,15 @@ pub spec fn is_priced(package: Package, first_night: Date, hotel: Hotel, tariff:
   }
 }
 
+// No piece is negative, and no two have the same night and category.
+pub spec fn are_separate(pieces: [Piece]) -> Bool {
+  every i, piece in pieces {
+    piece.gross >= 0 and every j in 0..i {
+      pieces[j].night != piece.night or pieces[j].category != piece.category
+    }
+  }
+}
+
 // A package is divided here, once, so a later change to the list prices doesn't affect it.
 pub fn Account.open(night: Date, item: Item, hotel: Hotel, tariff: Tariff) -> Account {
   claim if succeeds {
@@ -98,6 +107,8 @@ pub fn Account.open(night: Date, item: Item, hotel: Hotel, tariff: Tariff) -> Ac
     result.pending == packages.divide(package.price, included_parts(package, night, hotel, tariff))
   }
 
+  claim if succeeds and item is :package(_) { are_separate(result.pending) }
+
   // No revenue is booked outside the stay, or under a category that the guest didn't buy.
   claim if succeeds and item is :package(package) {
     every piece in result.pending {
@@ -106,12 +117,23 @@ pub fn Account.open(night: Date, item: Item, hotel: Hotel, tariff: Tariff) -> Ac
     }
   }
 
+  claim never panics
+  claim terminates
+
   pending: List<Piece> = match item {
     :single(category, gross) => [Piece { night, category, gross }]
     :package(package) => packages.divide(package.price, parts_of(package, night, hotel, tariff))
   }
 
   Account { sold_on: night, item, pending }
+}
+
+spec fn are_distinct(parts: [Part]) -> Bool {
+  every i, part in parts {
+    every j in 0..i {
+      parts[j].night != part.night or parts[j].category != part.category
+    }
+  }
 }
 
 fn parts_of(package: Package, first_night: Date, hotel: Hotel, tariff: Tariff) -> List<Part> {
@@ -127,8 +149,19 @@ fn parts_of(package: Package, first_night: Date, hotel: Hotel, tariff: Tariff) -
     }
   }
 
+  claim if succeeds { are_distinct(result) }
+  claim if succeeds {
+    1 <= result.size <= 3 * package.nights and result[0].count > 0
+  }
+
+  claim never panics
+  claim terminates
+
   var parts = List<Part>()
   for index in 0..package.nights {
+    invariant are_distinct(parts)
+    invariant index <= parts.size <= 3 * index and every part in parts { part.count > 0 }
+    invariant every part in parts { epoch_day(part.night) < epoch_day(first_night) + index }
     invariant parts == range_list(0, index).flat_map(
       done => Category.all.flat_map(
         category => included_part(package, first_night, done, category, hotel, tariff)
@@ -149,6 +182,13 @@ fn parts_of(package: Package, first_night: Date, hotel: Hotel, tariff: Tariff) -
         == earlier + Category.all[..i].flat_map(
           done => included_part(package, first_night, index, done, hotel, tariff)
         )
+      invariant are_distinct(parts)
+      invariant index + min(i, 1) <= parts.size <= 3 * index + i
+        and every part in parts { part.count > 0 }
+      invariant every part in parts {
+        epoch_day(part.night) < epoch_day(night) or part.night == night and Int(part.category) < i
+      }
+
       invariant every done in Category.all[..i] {
         package.count_on(index, done) == 0 or prices?.of(done) is not none
       }

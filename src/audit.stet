@@ -137,6 +137,12 @@ pub fn Audit.close(take self, tariff: Tariff) -> Night {
       status_of(@accounts.get(sale), @date) == status_after(@recalled, @postings[..i], sale, @date)
     }
 
+    invariant every sale: Sale {
+      if status_of(@accounts.get(sale), @date) is :changeable(_) {
+        entries_so_far(sheets, sale).is_empty()
+      }
+    }
+
     invariant every _, each in sheets { has_postings(each, @postings[..i]) }
     invariant has_rates(sheets, @date, tariff)
     invariant is_in_step(sheets, @accounts, opening, @recalled, @date, tariff)
@@ -231,6 +237,7 @@ fn post(
 
   claim if succeeds { result.posting(posting.hotel) == posting }
   claim if succeeds { known.get(sale) == result.account }
+  claim if succeeds { not result.account.is_changeable(date) }
   claim every other: Sale { other == sale or known.get(other) == (old known).get(other) }
 
   Posting { hotel, reference, action } = posting

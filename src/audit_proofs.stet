@@ -60,6 +60,7 @@ proof fn stays_in_step(
 
   require next_known.get(sale) == entry.account
   require every other: Sale { other == sale or next_known.get(other) == known.get(other) }
+  require if entry.event is :change(_, _) { entries_so_far(sheets, sale).is_empty() }
   require follows(
     account_after(entries_so_far(sheets, sale)) else account_after(entries_of(recalled, sale)),
     entry,
@@ -69,8 +70,7 @@ proof fn stays_in_step(
   )
 
   claim is_in_step(next_sheets, next_known, opening, recalled, date, tariff)
-
-  prove every other: Sale {
+  claim every other: Sale {
     other == sale or entries_so_far(next_sheets, other) == entries_so_far(sheets, other)
   }
 }

@@ -34,6 +34,7 @@ pub spec fn carries_on(earlier: [Night], night: Night, sale: Sale, tariff: Tarif
 }
 
 // Each of a sale's entries tonight follows from the one before, and the first from `known`.
+// Only the first can be a change, so none of tonight's pieces goes out ahead of one.
 pub spec fn all_follow(
   known: Account?,
   entries: [Entry],
@@ -45,6 +46,7 @@ pub spec fn all_follow(
   earlier = entries[..entries.size - 1]
   all_follow(known, earlier, hotel, date, tariff)
     and follows(account_after(earlier) else known, entry, hotel, date, tariff)
+    and if entry.event is :change(_, _) { earlier.is_empty() }
 }
 
 // Whether an entry that's made on `date` is right for a sale whose account was `known`.
