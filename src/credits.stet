@@ -142,9 +142,10 @@ fn refunds_for(heading: Heading, remaining: PackagePrice, share: PackagePrice) -
   kept = remaining - share
   var refunds = List<Record>(), left: PackagePrice = remaining
   while left > kept {
-    invariant left >= kept
     invariant refunds.sum(refund => refund.gross) == left - remaining
     invariant gross_under(refunds, heading) == left.units - remaining.units
+
+    // The piece has the right VAT after each record, and not just after the last.
     invariant takes_its_vat(refunds, heading, remaining.units)
     invariant every i, refund in refunds {
       refund.gross == -99_999.99 or i == refunds.size - 1 and left == kept

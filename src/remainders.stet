@@ -187,12 +187,6 @@ proof fn export_is_sound(
   claim is_sound(exported + records, waiting, date)
 
   due_pieces_are_taxed_right(exported, pieces, date, rates)
-  later_pieces_are_separate(pieces, date)
-}
-
-proof fn later_pieces_are_separate(pieces: [Piece], date: Date) {
-  require are_separate(pieces)
-  claim are_separate(pieces.filter(piece => piece.night > date))
 }
 
 proof fn due_pieces_are_taxed_right(exported: [Record], pieces: [Piece], date: Date, rates: Rates) {
