@@ -27,3 +27,18 @@ test "$(tail -n 1 books/2027-01-08/LIS1.rev | cut -c 1-20)" = T99999999000011186
 export_night 2027-01-09 9900 cancel, cancel,
 test "$(tail -n 1 books/2027-01-09/LIS1.rev | cut -c 1-20)" = T999999990000111860J
 "$PROGRAM" reconcile 2027-01-09 --books books | cmp - report
+
+# The largest packages are refunded in full, charged again as fees, and credited down to a cent.
+# The arguments are the night, the postings' first cells, and the start of the trailer to expect.
+export_packages() {
+  head -n 1 postings.csv > packages.csv
+  for i in $(seq 99); do echo "$1,LIS1,P-$i,$2,,,"; done >> packages.csv
+  "$PROGRAM" export "$1" --books books --postings packages.csv --rates rates.csv --prices prices.csv > report
+  test "$(tail -n 1 "books/$1/LIS1.rev" | cut -c 1-20)" = "$3"
+}
+
+export_packages 2027-01-10 package,999999999.99,1 T990099989999999990A
+export_packages 2027-01-11 change,0,0 T990099989999999990J
+export_packages 2027-01-12 change,999999999.99,0 T990099989999999990A
+export_packages 2027-01-13 change,0.01,0 T990099989999999980K
+"$PROGRAM" reconcile 2027-01-13 --books books | cmp - report
