@@ -41,6 +41,35 @@ If the books' first night is among those lost, move the whole books folder away 
 again, the first with `--first-night`. That option alone never gets past a lost or damaged journal. A
 rates file that you kept from those nights may need its header changed, as below.
 
+## Changing a stay
+Post a `change` with the new price of the whole stay, and the nights left, counting tonight. On the
+demo's third night, P-2002 is sold for three nights and P-2003 for two, and each exports 130.00. The
+next day, the first guest leaves early and pays only 110.00, and the second stays two nights longer:
+
+    2027-01-11,LIS1,P-2002,change,110.00,0,,,
+    2027-01-11,LIS1,P-2003,change,490.00,3,,,
+
+To try it, go on from the two nights above:
+
+    tmp/main export 2027-01-10 --books tmp/books --postings demo/2027-01-10.csv --rates demo/rates.csv --prices demo/prices.csv
+    tmp/main export 2027-01-11 --books tmp/books --postings demo/2027-01-11.csv --rates demo/rates.csv --prices demo/prices.csv
+
+The report ends:
+
+    Differences: 2, adding up to gross 100.00, VAT 6.55
+      P-2002: gross -20.00, VAT -1.30
+        The price is changed from 390.00 to 110.00, with room -20.00 tonight, and 0.00 on later nights. The old writer hears of no changes.
+      P-2003: gross 120.00, VAT 7.85
+        The price is changed from 260.00 to 490.00, with room 120.00 tonight, and 240.00 on later nights. The old writer hears of no changes.
+
+What has gone out stays as it is, and the waiting pieces are dropped. The rest of the new price is
+divided among the nights left, like a package sold tonight, so it can't be negative. With no nights
+left, anything still owed is a fee, which is a room piece for tonight. Anything overpaid is a credit,
+which is refunded from the exported pieces in proportion, with their own dates and first rates.
+
+A package can be changed once on each night after its sale, even when its stay has ended, and in books
+that an earlier version wrote. Don't go back to that version, which takes this one's journal for damaged.
+
 ## The inputs
 They're CSV with a header row, as in demo/. Amounts are euros with VAT included, such as 28.50.
 A number has at most two decimal places and no mark for thousands, so 12.000 is refused.
@@ -55,7 +84,8 @@ A number has at most two decimal places and no mark for thousands, so 12.000 is 
 |-|-|
 | `room`, `meal`, `spa` | A single-item charge of `amount`, which is negative for a refund. |
 | `package` | A stay that begins tonight and costs `amount`. It has `rooms` (1 if empty) on each of its `nights`, and `meals` and `spa_visits` (0 if empty) in all. |
-| `cancel` | Undoes the sale with this hotel and reference. |
+| `change` | Gives the package with this hotel and reference a new `amount` for its whole stay. `nights` are the nights left, counting tonight, and `rooms`, `meals` and `spa_visits` describe those as for a package. With 0 nights, the three are empty or 0. |
+| `cancel` | Undoes the sale with this hotel and reference, fees and credits included. |
 
 Postings come with no count or total, so a file that's cut off at the end of a line can't be noticed.
 Its missing postings go in the next night, with that night's date.
@@ -81,6 +111,16 @@ Dividing and taxing (src/accounts.stet, packages.stet, records.stet and tariff.s
   unless it's too large for a field, and each has the piece's sign.
 - The rates and prices in force are those of the hotel's latest row that has begun.
 
+Changing a stay (src/accounts.stet, credits.stet and remainders.stet):
+- A change drops the waiting pieces. Its balance goes out like a package sold tonight, or with no nights
+  left, as a fee, a credit or nothing.
+- A credit's refunds add up to it, and each has an exported piece's date, category and rate. No piece's
+  share is as much as a cent from its exact share by what remains. The refunds' order, and which piece
+  gets a spare cent, are only tested.
+- After any changes, a package's records on each date, category and rate come to zero or more, with the
+  VAT on that at the nearest cent. If it's canceled or changed to 0.00, they come to no gross and no VAT.
+  That supposes that the journal holds what earlier runs saved.
+
 From night to night (src/history.stet, acceptance.stet and main.stet):
 - Without `--first-night`, an export makes no folder and saves nothing unless the journal has a night.
   With it, nothing is saved unless the journal is empty or begins with that night. Finding the
@@ -92,12 +132,14 @@ From night to night (src/history.stet, acceptance.stet and main.stet):
 - A cancellation's records are the sale's exported records, with the same nights, categories and
   rates, and with the gross and VAT negated.
 - Over any number of nights, and any changes of rates and prices, nothing is exported or reversed
-  twice. A sale's records and waiting pieces add up to its price, and a canceled sale's records add up
-  to no revenue and no VAT. That supposes that the journal holds what earlier runs saved. A page's
+  twice. A sale's records and waiting pieces add up to its latest price, and a canceled sale's records
+  add up to no revenue and no VAT. That supposes that the journal holds what earlier runs saved. A page's
   bytes are proved to read back as its night, but keeping them safe on disk is only tested.
 - The audit refuses a night just if it reuses a reference, cancels a sale that's unknown or already
-  canceled, lacks a rate or a price that it needs, or has a stay that runs past the year 9999. That
-  the rest of the command accepts a good night is only tested.
+  canceled, lacks a rate or a price that it needs, has a stay that runs past the year 9999, or has a
+  change that isn't allowed. That's one of a sale that's unknown, canceled, a single charge, or sold or
+  changed tonight, or one with nights left and a price below what has gone out. That the rest of the
+  command accepts a good night is only tested.
 
 The files (src/layout.stet and books.stet):
 - Every line is 45 bytes, with its CR LF, and each field reads back as its value. That includes an
@@ -120,8 +162,9 @@ tested.
 
 **Only tested,** besides what's named above: the C code, reading the options and the CSV files, the
 files' names, the order of hotels and of stays in progress, comparing a repeated night's postings, what
-`reconcile` finds, strays included, and the words of the report and of refusals. So is the rule that a
-refused export changes nothing and can be corrected, and that an interrupted one can be finished. The
+`reconcile` finds, strays included, reading an earlier version's journal, and the words of the report
+and of refusals. So are the rules that a refused export changes nothing and can be corrected, that an
+interrupted one can be finished, and that a change alters no earlier night's files or report. The
 tests compare generated files with the real C writer's and with a plain model, and try kills, power
 cuts, disk faults, damaged files and two runs at once.
 
