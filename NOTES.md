@@ -1,7 +1,12 @@
 # Notes
 
 ## Open questions
-None.
+The ticket "Leave out the records of 0.00" asks for every such record to go. Two kinds are still
+written, because it doesn't name the rules below that call for them.
+- Should a single charge of 0.00 be left out too? Rule 3 gives it the old writer's bytes, so it keeps
+  its record, and so does its cancellation.
+- Should a cancellation skip the records of 0.00 that an earlier version exported? Rule 2 reverses each
+  record that went out, so those are reversed too, by records of 0.00.
 
 ## Rules that must always hold
 1. A package's pieces add up to its price, to the cent. After any changes, an uncanceled package's
@@ -21,6 +26,9 @@ None.
 10. A credit leaves each piece at zero or more, with the VAT on what remains, at its first rate.
 11. A package that's canceled or changed to 0.00 leaves no gross and no VAT on any date, category or rate.
 12. A later change never alters an earlier night's files or report.
+13. Leaving out records of 0.00 changes no total of gross or VAT, for any date, category or rate.
+14. A night that's already exported repeats and reconciles with its first files and report, even if an
+    earlier version gave it records of 0.00.
 
 ## Other rules
 - The layout in legacy/ is the controllers' layout.
@@ -30,7 +38,16 @@ None.
   is taxed on its own night, at the rate given then.
 - Meals and spa visits are spread evenly over a stay, with any left over on the earliest nights.
 - A spare cent goes to the piece that lost most in rounding, and on a tie to the earliest night, and
-  then to room, meal and spa in that order. A piece of 0.00 still gets a record.
+  then to room, meal and spa in that order.
+- A package's piece of 0.00 gets no record, even if an earlier version sold the stay. Any other piece
+  does, even if its VAT is 0.00. A sale with no records still uses its reference, and can be changed or
+  canceled. A night that an earlier version left unfinished is finished with its records of 0.00.
+- The trailer, the report and the limit of 999,999 count only the records that are written. So a hotel
+  may have more postings than that in a night, and the old writer is still sent them all.
+- A package that's sold or canceled with no record is a difference, and one whose only record has the
+  old writer's bytes isn't. A later night with no record isn't listed or counted, but still needs rates.
+- An explanation names only the categories and the first rates that its records have, and says `nothing`
+  if there's no record.
 - Half a cent of VAT rounds away from zero. A refund with no VAT has a negative zero, as the old writer's has.
 - A large amount becomes records of 99,999.99 and then a remainder. Its VAT is rounded once, on the
   whole, so one record's may be a cent from the VAT on that record alone.
