@@ -25,6 +25,15 @@ pub fn Totals.of(self, category: Category) -> Sum {
 
 pub fn Totals.overall(self) -> Sum { @room.plus(@meal).plus(@spa) }
 
+pub fn Totals.plus(self, other: Totals) -> Totals {
+  Totals {
+    details: @details + other.details,
+    room: @room.plus(other.room),
+    meal: @meal.plus(other.meal),
+    spa: @spa.plus(other.spa),
+  }
+}
+
 pub data Rejected { line: Size, reason: Text }
 
 pub port Legacy {

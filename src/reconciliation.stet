@@ -4,7 +4,7 @@ import ./differences { causes, old_posting }
 import ./legacy { Legacy, Totals }
 import ./nights { Sheet }
 import ./records { total }
-import ./revenue_file { line_size }
+import ./revenue_file { line_size, max_details }
 import ./terms { Category, Hotel, Reference, Sum }
 
 // `change` is the new amounts less the old writer's.
@@ -46,22 +46,29 @@ pub Mismatch is Shown {
   }
 }
 
-pub fn reconcile(sheet: Sheet, date: Date, file: [u8]) -> Reconciliation {
+pub fn reconcile(
+  sheet: Sheet,
+  date: Date,
+  file: [u8],
+  per_old_file: Size = max_details,
+) -> Reconciliation {
   totals = checked_totals(sheet, file)
   check_unchanged(sheet, date, file)
-  old_file = Legacy.write(sheet.hotel, date, sheet.rates, sheet.entries.filter_map(old_posting))
-  old_totals = Legacy.read(old_file) catch e {
-    panic("the old reader rejects the old writer: {e.reason}")
-  }
+  old_files = write_old_files(sheet, date, per_old_file)
+  old_totals = total_of_old_files(old_files)
+  if lines_at(file, 0, 1) != lines_at(old_files[0], 0, 1) { fail Mismatch.other_header }
 
-  if lines_at(file, 0, 1) != lines_at(old_file, 0, 1) { fail Mismatch.other_header }
-
-  var at = 1, old_at = 1
+  var at = 1, old_at = 0
   var differences = List<Difference>(), unchanged_postings = 0, explained = Sum {}
   for entry in sheet.entries {
     old_count = if entry.event is :later_night | :change(_, _) { 0 } else { 1 }
     lines = lines_at(file, at, entry.records.size)
-    old_line = lines_at(old_file, old_at, old_count)
+    old_line: [u8] = if old_count == 0 {
+      []
+    } else {
+      lines_at(old_files[old_at / per_old_file], 1 + old_at % per_old_file, 1)
+    }
+
     at += entry.records.size
     old_at += old_count
 
@@ -81,6 +88,28 @@ pub fn reconcile(sheet: Sheet, date: Date, file: [u8]) -> Reconciliation {
 
   if old_totals.overall().plus(explained) != totals.overall() { fail Mismatch.unexplained_total }
   Reconciliation { hotel: sheet.hotel, date, totals, old_totals, unchanged_postings, differences }
+}
+
+// A sale may have no record, so a sheet can have more postings than one old file holds. With no
+// postings, there's still one file.
+fn write_old_files(sheet: Sheet, date: Date, per_file: Size) -> List<List<u8>> {
+  postings = sheet.entries.filter_map(old_posting)
+  List.filled_by(max(postings.size.ceil_div(per_file), 1), i => {
+    Legacy.write(sheet.hotel, date, sheet.rates, postings[i * per_file..].first_items(per_file))
+  })
+}
+
+fn total_of_old_files(old_files: [List<u8>]) -> Totals {
+  var totals = Totals { details: 0, room: Sum {}, meal: Sum {}, spa: Sum {} }
+  for old_file in old_files {
+    found = Legacy.read(old_file) catch e {
+      panic("the old reader rejects the old writer: {e.reason}")
+    }
+
+    totals = totals.plus(found)
+  }
+
+  totals
 }
 
 // The old reader's totals for a file, provided that they're the sheet's.

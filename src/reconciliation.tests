@@ -175,3 +175,19 @@ test "a changed package's cancellation is no difference if it has the old writer
   result = reconciled([["LIS1,F-1,package,106,1,,,"], ["LIS1,F-1,change,106,0,,,", cancel]])
   expect result.unchanged_postings == 1 and result.differences.size == 1
 }
+
+test "a night reconciles alike, however many files the old writer needs for its postings" {
+  night = close_nights([
+    [stay, "LIS1,P-2,package,200,2,,,"],
+    [
+      "LIS1,F-2,meal,22.61,,,,",
+      "LIS1,F-3,spa,615000,,,,",
+      "LIS1,F-1,change,200,0,,,",
+      cancel,
+      "LIS1,F-4,room,-106,,,,",
+    ],
+  ])[1]
+  (sheet, date) = (night.sheets[1], night.date)
+  expect reconcile(sheet, date, sheet.file(date), per_old_file: each(1..=5))
+    == reconcile(sheet, date, sheet.file(date))
+}
