@@ -210,9 +210,15 @@ pub spec fn records_due(pieces: [Piece], night: Date, rates: Rates) -> [Record] 
     .flat_map(piece => records_for(piece, rates.of(piece.category)))
 }
 
-// Taxes the pieces whose night has come, and returns their records.
+// Those of a sale's records that go in the file.
+pub spec fn written(records: [Record], item: Item) -> [Record] {
+  if item is :single(_, _) { records } else { records.filter(record => record.gross != 0) }
+}
+
+// Taxes the pieces whose night has come, and returns their records. A package's piece of 0.00 has
+// none. A single charge of 0.00 has one, as it must keep the old writer's bytes.
 pub fn Account.export_due(edit self, night: Date, rates: Rates) -> List<Record> {
-  claim result == records_due(old @pending, night, rates)
+  claim result == written(records_due(old @pending, night, rates), @item)
 
   // No revenue goes out early or at another category's rate.
   claim every record in result {
@@ -232,7 +238,7 @@ pub fn Account.export_due(edit self, night: Date, rates: Rates) -> List<Record> 
 
     if piece.night > night {
       later.push(piece)
-    } else {
+    } else if piece.gross != 0 or @item is :single(_, _) {
       records.append(records_for(piece, rates.of(piece.category)))
     }
   }
@@ -244,13 +250,14 @@ pub fn Account.export_due(edit self, night: Date, rates: Rates) -> List<Record> 
 
 // The records are those of the pieces that are due, and the other pieces are left waiting.
 pub spec fn exports(
+  item: Item,
   pieces: [Piece],
   records: [Record],
   waiting: [Piece],
   night: Date,
   rates: Rates,
 ) -> Bool {
-  records == records_due(pieces, night, rates)
+  records == written(records_due(pieces, night, rates), item)
     and waiting == pieces.filter(piece => piece.night > night)
 }
 
@@ -276,15 +283,10 @@ pub spec fn settles(
         hotel,
         tariff,
       ) returns opened
-      and exports(opened.pending, records, waiting, night, rates)
+      and exports(opened.item, opened.pending, records, waiting, night, rates)
     :no_nights_left(_) if balance > 0 => balance <= 999_999_999.99
-      and exports(
-        [Piece { night, category: :room, gross: balance }],
-        records,
-        waiting,
-        night,
-        rates,
-      )
+      and records == records_due([Piece { night, category: :room, gross: balance }], night, rates)
+      and waiting.is_empty()
     :no_nights_left(_) if balance < 0 =>
       is_credit(records, exported, -balance.units) and waiting.is_empty()
     :no_nights_left(_) => records.is_empty() and waiting.is_empty()

@@ -36,8 +36,16 @@ test "a cancellation in mid-stay reverses what went out, and drops the rest" {
   expect account.cancel() fails :already_canceled
 }
 
+test "a package's piece of 0.00 gets no record, but a cent with no VAT does" {
+  var account = open(Package { ..weekend, price: 0.01 })
+  expect account.export_due(january(8), mainland).is_empty()
+  expect account.export_due(january(9), mainland) == [record(9, :room, 6, 0.01, 0)]
+  expect account.pending.is_empty()
+  expect account.cancel() == [record(9, :room, 6, -0.01, 0)]
+}
+
 test "a package needs a list price for all that it includes" {
-  expect open(Package { ..weekend, spa_visits: 1 }) fails Refusal(refusal)
+  expect open(Package { ..weekend, price: each(280, 0), spa_visits: 1 }) fails Refusal(refusal)
     and refusal == :no_list_price(:spa, january(8))
 }
 
@@ -71,8 +79,8 @@ test "with nights left, the balance may be 0.00, but no less" {
   expect account.change_on(9, :nights_left(Package { ..weekend, price: 119.99 })) fails Refusal(
     refusal
   ) and refusal == :price_too_low(120)
-  expect account.change_on(9, :nights_left(Package { ..weekend, price: 120 }))
-    == [record(9, :room, 20, 0, 0), record(9, :meal, 13, 0, 0)]
+  expect account.change_on(9, :nights_left(Package { ..weekend, price: 120 })).is_empty()
+  expect account.price() == 120 and account.pending.map(piece => piece.gross) == [0, 0]
 }
 
 test "with no nights left, the balance is nothing, a fee or a credit" {

@@ -47,7 +47,7 @@ fn old_file(night: Night) -> List<u8> {
   legacy.Legacy.write(sheet.hotel, night.date, sheet.rates, sheet.entries.filter_map(old_posting))
 }
 
-test "a change of rate is given as a cause just if it changes the old writer's line" (
+test "a change of rate is a cause just if it changes the old writer's line for a sale with records" (
   sale: Sale,
   first: Rates,
   other: Rates,
@@ -61,7 +61,7 @@ test "a change of rate is given as a cause just if it changes the old writer's l
 
   (unchanged, changed) = (close([sold], [:cancel], first), close([sold], [:cancel], tonight))
   expect (explanation(changed) == explanation(unchanged))
-    == (old_file(changed) == old_file(unchanged))
+    == (sale is :stay(0) or old_file(changed) == old_file(unchanged))
 }
 
 test "each amount that the old writer cuts short is named, and no other" (
@@ -92,6 +92,15 @@ test "a later night says that the old writer booked it all just if it did" (
   rates: Rates,
 ) {
   sold = close([], [:sell(Sale.stay(cents).item())], rates)
-  expect explanation(close([sold], [], rates)).contains("booked it all")
+  later = explanation(close([sold], [], rates))
+
+  // A lone cent goes to the first night, which leaves the second with no record to explain.
+  if cents <= 1 {
+    expect later == ""
+    return
+  }
+
+  expect later != ""
+  expect later.contains("booked it all")
     == (reconciled(sold).old_totals.overall().gross.units == cents)
 }

@@ -66,12 +66,12 @@ pub spec fn follows(
       and entry.account.latest_change is none
       and entry.account.exported == entry.records
       and Account.open(date, entry.account.item, hotel, tariff) returns opened
-      and exports(opened.pending, entry.records, entry.account.pending, date, rates)
+      and exports(opened.item, opened.pending, entry.records, entry.account.pending, date, rates)
     (:later_night, some(account)) => is_same_sale(account, entry.account)
       and is_due(account, date)
       and entry.account.latest_change == account.latest_change
       and entry.account.exported == account.exported + entry.records
-      and exports(account.pending, entry.records, entry.account.pending, date, rates)
+      and exports(account.item, account.pending, entry.records, entry.account.pending, date, rates)
     (:cancellation, some(account)) => is_same_sale(account, entry.account)
       and not account.is_canceled
       and entry.account.latest_change == account.latest_change

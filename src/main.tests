@@ -648,6 +648,7 @@ type NewPrice = any_price(Cents) | a_little_more(Few) | a_little_less(Few) | nea
 type Step =
   | charge(Sale, Column, Cents, is_refund: Bool)
   | package(Sale, Cents, extra_nights: Few, extra_rooms: Few, meals: Few, spa_visits: Few)
+  | cheap_package(Sale, cents: Few, extra_nights: Few, meals: Few, spa_visits: Few)
   | cancel(Sale)
   | stay_on(Sale, NewPrice, extra_nights: Few, extra_rooms: Few, meals: Few, spa_visits: Few)
   | leave(Sale, NewPrice)
@@ -666,6 +667,8 @@ fn take_step(edit expected: Model, step: Step) -> Text? {
       expected.package("S{sale}", cents, nights + 1, [rooms + 1, meals, visits])
       "LIS1,S{sale},package,{Euros.units(cents)},{nights + 1},{rooms + 1},{meals},{visits}"
     }
+    :cheap_package(sale, cents, nights, meals, visits) =>
+      take_step(edit expected, :package(sale, cents, nights, 0, meals, visits))
     :cancel(sale) if expected.sold.has("S{sale}") and not expected.canceled.has("S{sale}") => {
       expected.cancel("S{sale}")
       "LIS1,S{sale},cancel,,,,,"

@@ -137,6 +137,8 @@ pub fn Model.close(edit self) -> List<Line> {
 fn Model.write(edit self, due: Due) {
   rate = @rates[due.category]
   @sent.push(Sent { piece: due, rate })
+  is_package = @priced_on.has(due.reference)
+  if is_package and due.gross == 0 { return }
   sign = if due.gross < 0 { -1 } else { 1 }
   var left = due.gross.abs()
   loop {

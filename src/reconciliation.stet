@@ -61,6 +61,7 @@ pub fn reconcile(
   var at = 1, old_at = 0
   var differences = List<Difference>(), unchanged_postings = 0, explained = Sum {}
   for entry in sheet.entries {
+    if entry.event is :later_night and entry.records.is_empty() { continue }
     old_count = if entry.event is :later_night | :change(_, _) { 0 } else { 1 }
     lines = lines_at(file, at, entry.records.size)
     old_line: [u8] = if old_count == 0 {

@@ -191,3 +191,35 @@ test "a night reconciles alike, however many files the old writer needs for its 
   expect reconcile(sheet, date, sheet.file(date), per_old_file: each(1..=5))
     == reconcile(sheet, date, sheet.file(date))
 }
+
+const free_stay = "LIS1,F-1,package,0,3,1,0,2"
+
+test "a package that's sold or canceled with no record is a difference, and names no rate" {
+  expect only_difference([[free_stay]])
+    == (
+      0,
+      0,
+      "A package of 0.00 has nothing tonight, and 0.00 on later nights. "
+        + "The old writer books it all tonight as a room.",
+    )
+  expect only_difference([[free_stay], [], [cancel]])
+    == (
+      0,
+      0,
+      "A canceled package of 0.00 reverses what was exported: nothing. "
+        + "The old writer reverses the whole price as a room.",
+    )
+}
+
+test "a later night with no record isn't listed or counted" {
+  expect reconciled([[free_stay], []]) == reconciled([[], []])
+  expect reconciled([[stay], ["LIS1,F-1,change,112.50,2,,,"], []]) == reconciled([[], [], []])
+}
+
+test "a single charge of 0.00 and its cancellation keep the old writer's bytes" {
+  free = "LIS1,F-1,{each(Category.all).name},{each("0.00", "-0.00")},,,,"
+  for result in [reconciled([[free]]), reconciled([[free], [cancel]])] {
+    expect result.totals.details == 1 and result.unchanged_postings == 1
+    expect result.differences.is_empty()
+  }
+}

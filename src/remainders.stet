@@ -8,7 +8,7 @@ import ./history {
 }
 import ./nights { Entry, Night }
 import ./packages { Package }
-import ./postings { Change }
+import ./postings { Change, Item }
 import ./records { Piece, Record, records_for, vat_on }
 import ./tariff { Tariff }
 import ./terms { Hotel, Rate, Rates }
@@ -115,8 +115,9 @@ proof fn entry_is_sound(known: Account?, entry: Entry, hotel: Hotel, date: Date,
     waiting = entry.account.pending
     match (entry.event, known) {
       (:sale, _) => sale_is_sound(package, [], entry.records, waiting, date, hotel, rates, tariff)
-      (:later_night, some(account)) =>
-        export_is_sound(account.exported, account.pending, entry.records, waiting, date, rates)
+      (:later_night, some(account)) => export_is_sound(
+        account.item, account.exported, account.pending, entry.records, waiting, date, rates,
+      )
       (:change(change, _), some(account)) => change_is_sound(
         change, account.exported, entry.records, waiting, date, hotel, rates, tariff,
       )
@@ -145,7 +146,7 @@ proof fn change_is_sound(
     sale_is_sound(package, exported, records, waiting, night, hotel, rates, tariff)
   } else if balance > 0 {
     fee = Piece { night, category: :room, gross: balance }
-    export_is_sound(exported, [fee], records, waiting, night, rates)
+    due_pieces_are_taxed_right(exported, [fee], night, rates)
   } else if balance < 0 {
     credit_is_sound(exported, records, -balance.units, night)
   }
@@ -163,11 +164,11 @@ proof fn sale_is_sound(
 ) {
   require is_taxed_right(exported), every record in exported { record.night < night }
   require Account.open(night, :package(package), hotel, tariff) returns opened
-    and exports(opened.pending, records, waiting, night, rates)
+    and exports(opened.item, opened.pending, records, waiting, night, rates)
   claim is_sound(exported + records, waiting, night)
 
   pieces = Account.open(night, :package(package), hotel, tariff).pending
-  export_is_sound(exported, pieces, records, waiting, night, rates)
+  export_is_sound(:package(package), exported, pieces, records, waiting, night, rates)
 }
 
 proof fn credit_is_sound(exported: [Record], refunds: [Record], cents: Int, date: Date) {
@@ -176,6 +177,7 @@ proof fn credit_is_sound(exported: [Record], refunds: [Record], cents: Int, date
 }
 
 proof fn export_is_sound(
+  item: Item,
   exported: [Record],
   pieces: [Piece],
   records: [Record],
@@ -183,7 +185,7 @@ proof fn export_is_sound(
   date: Date,
   rates: Rates,
 ) {
-  require is_sound(exported, pieces, date), exports(pieces, records, waiting, date, rates)
+  require is_sound(exported, pieces, date), exports(item, pieces, records, waiting, date, rates)
   claim is_sound(exported + records, waiting, date)
 
   due_pieces_are_taxed_right(exported, pieces, date, rates)
