@@ -5,6 +5,7 @@ import server/scenarios {
   remove_file, run_command, write_file,
 }
 import ./changed_stays
+import ./free_stays
 import ./model { Model, parse_detail }
 import ./samples { january, postings_csv, prices_csv, prices_header, rates_csv, rates_header }
 import ./terms { Euros }
@@ -796,32 +797,49 @@ fn command_for(case: changed_stays.Case) -> Text {
     + if case.night == "2027-01-30" { " --first-night" } else { "" }
 }
 
+// Exports each case in turn, and then repeats and reconciles them all.
+fn expect_outcomes(cases: [changed_stays.Case]) {
+  for case in cases {
+    match case.outcome {
+      :report(report) => expect run_command(command_for(case)) == CommandResult { stdout: report }
+      :refusal(message) => expect_harmless_refusal(command_for(case), message)
+    }
+  }
+
+  first_files = files_in_books()
+  for case in cases {
+    :report(report) = case.outcome else {
+      expect run_command(command_for(case))
+        == refused("{case.night} was already exported, with other postings")
+      continue
+    }
+
+    expect run_command(command_for(case)).stdout == report and files_in_books() == first_files
+    expect run_command("reconcile {case.night} --books books") == CommandResult { stdout: report }
+  }
+}
+
 test "the owner's stays are changed, and every night then repeats and reconciles as it was"
     with scenarios {
   with_tool(() => {
     write_file("rates", rates_header + changed_stays.rates)
     write_file("prices", prices_header + changed_stays.prices)
-    for case in changed_stays.cases {
-      match case.outcome {
-        :report(report) => expect run_command(command_for(case)) == CommandResult { stdout: report }
-        :refusal(message) => expect_harmless_refusal(command_for(case), message)
-      }
-    }
-
+    expect_outcomes(changed_stays.cases)
     file = read_file("books/2027-02-02/LIS1.rev") else panic("it was exported")
     expect file.lines().has(`D20270130P-1         ROOM0600000000J000000}`)
+  })
+}
 
-    first_files = files_in_books()
-    for case in changed_stays.cases {
-      :report(report) = case.outcome else {
-        expect run_command(command_for(case))
-          == refused("{case.night} was already exported, with other postings")
-        continue
-      }
-
-      expect run_command(command_for(case)).stdout == report and files_in_books() == first_files
-      expect run_command("reconcile {case.night} --books books") == CommandResult { stdout: report }
-    }
+test "the owner's free stays have no records, and every night repeats and reconciles as it was"
+    with scenarios {
+  with_tool(() => {
+    write_file("rates", rates_header + free_stays.rates)
+    write_file("prices", prices_header + free_stays.prices)
+    expect_outcomes(free_stays.cases)
+    expect read_file("books/2027-01-31/LIS1.rev")
+      == "HLIS1  20270131                            \r\nT000000000000000000\{000000000000\{          \r\n"
+    file = read_file("books/2027-02-01/LIS1.rev") else panic("it was exported")
+    expect file.lines() is [_, `D20270201T-1         ROOM0700000000A000000{`, _]
   })
 }
 
@@ -869,5 +887,47 @@ test "whatever fails, a credit is exported once or can be run again" with scenar
       reconcile_command(8),
       reconcile_command(9),
     ])
+  })
+}
+
+// The page for `free_stay` on January 8, as the program wrote it when every piece had a record.
+const free_stay = "LIS1,P-1,package,0,3,1,3,0"
+
+const page_with_zeros = "9fd07f51825b58bf79195a51822b0897f0195a51a103511b527eabed444c495331838705"
+  + "a48cf4b319580219140519fc08a104af2eb6921ba913eec0b0eda205e432c166bf795e8df3cd1958"
+  + "0200195a51c087050019140500195a51c0a48c0043502d3186d2512a8cdeace4e051e283e6195a51"
+  + "00c1c0ba859414bb286e4ebee822eb0300000103a205e432c166bf795e8df3cd19580200195a51c0"
+  + "87050019140500195a51c0a48c00e0a403bf795e8df3cd195b51c0870500195b51c0a48c00195c51"
+  + "c0870500195c51c0a48c00"
+
+const zeros: List<Text> = [
+  `D20270108P-1         ROOM0600000000{000000{`,
+  `D20270108P-1         MEAL1300000000{000000{`,
+]
+
+const report_with_zeros = """
+  LIS1 2027-01-08: the old reader accepts 2 records.
+           gross   VAT  old gross  old VAT
+    room    0.00  0.00       0.00     0.00
+    meal    0.00  0.00       0.00     0.00
+    spa     0.00  0.00       0.00     0.00
+    total   0.00  0.00       0.00     0.00
+    Postings with the old writer's bytes: 0
+    Differences: 1, adding up to gross 0.00, VAT 0.00
+      P-1: gross 0.00, VAT 0.00
+        A package of 0.00 has room 0.00, meal 0.00 tonight, and 0.00 on later nights. The old writer books it all tonight as a room.
+
+  """
+
+test "records of 0.00 in older books are repeated and reversed, but their stay gets no more"
+    with scenarios {
+  with_tool(() => {
+    page = codec.from_hex(page_with_zeros) else panic("it's hex")
+    write_file("books/journal/2027-01-08" + each("", ".unfinished"), page)
+    expect try_export(8, [free_stay]).stdout == report_with_zeros and details(8) == zeros
+    expect try_export(9, []).stdout.ends_with("Differences: none\n") and details(9).is_empty()
+    export_night(10, [cancel_stay])
+    expect details(10) == zeros
+    expect run_command(reconcile_command(8)) == CommandResult { stdout: report_with_zeros }
   })
 }
