@@ -1,12 +1,12 @@
 // An account follows one sale from the night it's posted, as it's exported, changed or canceled.
 import bytes { Bytes }
 import time { Date, date_of_epoch_day, epoch_day }
-import ./credits { credit, is_credit }
+import ./credits { Heading, credit, gross_under, is_credit, vat_under }
 import ./packages { Package, PackagePrice, Part }
 import ./postings { Change, Item }
 import ./records { Piece, Record, records_for }
 import ./tariff { Tariff }
-import ./terms { Amount, Category, Euros, Hotel, Rates }
+import ./terms { Amount, Category, Euros, Hotel, Rate, Rates }
 
 pub data PriceChange { night: Date, price: PackagePrice }
 
@@ -215,6 +215,18 @@ pub spec fn written(records: [Record], item: Item) -> [Record] {
   if item is :single(_, _) { records } else { records.filter(record => record.gross != 0) }
 }
 
+pub proof fn leaving_out_changes_no_total(records: [Record], item: Item) {
+  claim every heading: Heading {
+    gross_under(written(records, item), heading) == gross_under(records, heading)
+      and vat_under(written(records, item), heading) == vat_under(records, heading)
+  }
+}
+
+proof fn piece_is_written_whole_or_not_at_all(piece: Piece, rate: Rate, item: Item) {
+  claim written(records_for(piece, rate), item)
+    == if piece.gross == 0 and item is :package(_) { [] } else { records_for(piece, rate) }
+}
+
 // Taxes the pieces whose night has come, and returns their records. A package's piece of 0.00 has
 // none. A single charge of 0.00 has one, as it must keep the old writer's bytes.
 pub fn Account.export_due(edit self, night: Date, rates: Rates) -> List<Record> {
@@ -224,6 +236,14 @@ pub fn Account.export_due(edit self, night: Date, rates: Rates) -> List<Record> 
   claim every record in result {
     record.night <= night and record.rate == rates.of(record.category)
   }
+
+  // The controllers get no 0.00 to tick off for a package, and miss no line of the old writer's for
+  // a charge.
+  claim if @item is :package(_) {
+    every record in result { record.gross != 0 }
+  }
+
+  claim if @item is :single(_, _) { result == records_due(old @pending, night, rates) }
 
   claim @exported == old @exported + result
   claim @pending == (old @pending).filter(piece => piece.night > night)
@@ -235,7 +255,9 @@ pub fn Account.export_due(edit self, night: Date, rates: Rates) -> List<Record> 
   for i, piece in @pending {
     invariant records.sum(record => record.gross) + later.sum(each => each.gross)
       == @pending[..i].sum(each => each.gross)
+    invariant records == written(records_due(@pending[..i], night, rates), @item)
 
+    proof piece_is_written_whole_or_not_at_all(piece, rates.of(piece.category), @item)
     if piece.night > night {
       later.push(piece)
     } else if piece.gross != 0 or @item is :single(_, _) {
@@ -320,6 +342,10 @@ pub fn Account.change(
 
   claim if succeeds { @exported == old @exported + result }
   claim if succeeds {
+    every record in result { record.gross != 0 }
+  }
+
+  claim if succeeds {
     @latest_change?.night == night and @price() == change.price()
   }
 
@@ -339,7 +365,10 @@ pub fn Account.change(
       package = Package { ..rest, price: balance }
       pieces = Account.open(night, :package(package), hotel, tariff).pending
     }
-    :no_nights_left(_) if balance > 0 => pieces = [Piece { night, category: :room, gross: balance }]
+    :no_nights_left(_) if balance > 0 => {
+      pieces = [Piece { night, category: :room, gross: balance }]
+      proof piece_is_written_whole_or_not_at_all(pieces[0], rates.room, @item)
+    }
     :no_nights_left(_) if balance < 0 => refunds = credit(@exported, -balance)
     :no_nights_left(_) => {}
   }

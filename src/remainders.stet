@@ -1,6 +1,8 @@
 // What remains of a sale on each date, category and rate, after any changes. It has only proofs.
 import time { Date }
-import ./accounts { Account, are_separate, exports, records_due, reversal_of, settles }
+import ./accounts {
+  Account, are_separate, exports, leaving_out_changes_no_total, records_due, reversal_of, settles,
+}
 import ./credits { Heading, gross_under, heading_of, is_credit, vat_under }
 import ./history {
   Sale, account_after, all_follow, carries_on, entries_in, entries_of, every_cent_goes_out_once,
@@ -189,6 +191,7 @@ proof fn export_is_sound(
   claim is_sound(exported + records, waiting, date)
 
   due_pieces_are_taxed_right(exported, pieces, date, rates)
+  leaving_out_changes_no_total(records_due(pieces, date, rates), item)
 }
 
 proof fn due_pieces_are_taxed_right(exported: [Record], pieces: [Piece], date: Date, rates: Rates) {
