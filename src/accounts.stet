@@ -271,6 +271,7 @@ pub fn Account.export_due(edit self, night: Date, rates: Rates) -> List<Record> 
 }
 
 // The records are those of the pieces that are due, and the other pieces are left waiting.
+// Earlier versions left out no record, and the proofs about a journal cover their nights too.
 pub spec fn exports(
   item: Item,
   pieces: [Piece],
@@ -279,7 +280,8 @@ pub spec fn exports(
   night: Date,
   rates: Rates,
 ) -> Bool {
-  records == written(records_due(pieces, night, rates), item)
+  due = records_due(pieces, night, rates)
+  (records == written(due, item) or records == due)
     and waiting == pieces.filter(piece => piece.night > night)
 }
 

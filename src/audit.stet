@@ -6,7 +6,7 @@ import ./acceptance { can_close, can_post, is_valid, status_after, status_of }
 import ./accounts { Account }
 import ./history {
   Sale, account_after, all_follow, carries_on, entries_in, entries_of, entries_on, follows,
-  has_postings, is_due,
+  has_postings, is_due, leaves_out_zeros,
 }
 import ./nights { Entry, Night, Sheet }
 import ./postings { Posting }
@@ -108,6 +108,10 @@ pub fn Audit.close(take self, tariff: Tariff) -> Night {
     every sale: Sale { carries_on(@recalled, result, sale, tariff) }
   }
 
+  claim if succeeds {
+    every sheet in result.sheets { sheet.entries.all(leaves_out_zeros) }
+  }
+
   // Each hotel that has rates has one sheet, with an entry for each of its postings, in order.
   claim if succeeds {
     every hotel: Hotel {
@@ -144,6 +148,7 @@ pub fn Audit.close(take self, tariff: Tariff) -> Night {
     }
 
     invariant every _, each in sheets { has_postings(each, @postings[..i]) }
+    invariant every _, each in sheets { each.entries.all(leaves_out_zeros) }
     invariant has_rates(sheets, @date, tariff)
     invariant is_in_step(sheets, @accounts, opening, @recalled, @date, tariff)
 
@@ -172,6 +177,7 @@ pub fn Audit.close(take self, tariff: Tariff) -> Night {
   sales = @accounts.keys().sorted()
   for i, key in sales {
     invariant every _, each in sheets { has_postings(each, @postings) }
+    invariant every _, each in sheets { each.entries.all(leaves_out_zeros) }
     invariant has_rates(sheets, @date, tariff)
     invariant is_in_step(sheets, @accounts, opening, @recalled, @date, tariff)
     invariant every sale: Sale {
@@ -236,6 +242,7 @@ fn post(
   }
 
   claim if succeeds { result.posting(posting.hotel) == posting }
+  claim if succeeds { leaves_out_zeros(result) }
   claim if succeeds { known.get(sale) == result.account }
   claim if succeeds { not result.account.is_changeable(date) }
   claim every other: Sale { other == sale or known.get(other) == (old known).get(other) }

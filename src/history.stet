@@ -104,6 +104,15 @@ pub spec fn has_postings(sheet: Sheet, postings: [Posting]) -> Bool {
     == postings.filter(posting => posting.hotel == sheet.hotel)
 }
 
+// A package has no record of 0.00, unless that reverses one.
+pub spec fn leaves_out_zeros(entry: Entry) -> Bool {
+  opaque
+
+  if entry.account.item is :package(_) and entry.event is not :cancellation {
+    every record in entry.records { record.gross != 0 }
+  }
+}
+
 // The price in a sale's latest change, or else the one that it was sold for.
 pub spec fn posted_price(entries: [Entry]) -> Euros {
   entry = entries.last() else return 0
