@@ -70,6 +70,18 @@ which is refunded from the exported pieces in proportion, with their own dates a
 A package can be changed once on each night after its sale, even when its stay has ended, and in books
 that an earlier version wrote. Don't go back to that version, which takes this one's journal for damaged.
 
+## Records of 0.00
+A package's pieces of 0.00 get no records, so a free stay puts nothing in the files. It still uses its
+reference, and can be changed or canceled. The report leaves out a later night with no record, but
+lists the sale, since the old writer has a line for it:
+
+    FREE-1: gross 0.00, VAT 0.00
+      A package of 0.00 has nothing tonight, and 0.00 on later nights. The old writer books it all tonight as a room.
+
+A single charge of 0.00 keeps its record, as every ordinary charge has the old writer's bytes. A night
+that an earlier version exported keeps its files and report. A cancellation reverses every record that
+went out, including those two kinds of 0.00.
+
 ## The inputs
 They're CSV with a header row, as in demo/. Amounts are euros with VAT included, such as 28.50.
 A number has at most two decimal places and no mark for thousands, so 12.000 is refused.
@@ -108,7 +120,9 @@ Dividing and taxing (src/accounts.stet, packages.stet, records.stet and tariff.s
 - A single charge is one piece, for tonight and in its own category.
 - A piece's records have its night and category, and the hotel's rate for that category on the night
   that they go out. They add up to its gross, and to its VAT at the nearest cent. There's just one
-  unless it's too large for a field, and each has the piece's sign.
+  unless it's left out or too large for a field, and each has the piece's sign.
+- A record is left out just if it's for a package's piece of 0.00. The others stay as they were, in
+  order, and no total of gross or VAT changes for any date, category or rate.
 - The rates and prices in force are those of the hotel's latest row that has begun.
 
 Changing a stay (src/accounts.stet, credits.stet and remainders.stet):
@@ -127,8 +141,8 @@ From night to night (src/history.stet, acceptance.stet and main.stet):
   journal's nights on disk is only tested.
 - A new night directly follows the journal's latest, and is worked out from all of the journal's
   nights, in order and with no gap. Noticing that its first or latest nights were lost is only tested.
-- Each posting that was read is entered once, for its own hotel. Every piece that's due goes out, and
-  none early.
+- Each posting that was read is entered once, for its own hotel. Every piece that's due goes out,
+  except a package's of 0.00, and none early.
 - A cancellation's records are the sale's exported records, with the same nights, categories and
   rates, and with the gross and VAT negated.
 - Over any number of nights, and any changes of rates and prices, nothing is exported or reversed
@@ -145,7 +159,8 @@ The files (src/layout.stet and books.stet):
 - Every line is 45 bytes, with its CR LF, and each field reads back as its value. That includes an
   amount's sign character, the negative zero of a refund with no VAT, and a trailer's positive zero.
 - Each hotel that has rates gets a file with its header, each of its records once and in order, and a
-  trailer with their count and totals.
+  trailer with their count and totals. Only those records count toward its limit of 999,999. That a
+  night with more postings than that reconciles is only tested.
 - Every file is reconciled first. A new night's journal page, and its date in `latest`, are saved
   before any of its files. That page is never saved again, and the night isn't marked finished until
   all its files are saved. An export removes nothing, moves no other night's page, and succeeds only
@@ -164,9 +179,9 @@ tested.
 files' names, the order of hotels and of stays in progress, comparing a repeated night's postings, what
 `reconcile` finds, strays included, reading an earlier version's journal, and the words of the report
 and of refusals. So are the rules that a refused export changes nothing and can be corrected, that an
-interrupted one can be finished, and that a change alters no earlier night's files or report. The
-tests compare generated files with the real C writer's and with a plain model, and try kills, power
-cuts, disk faults, damaged files and two runs at once.
+interrupted one can be finished, that a change alters no earlier night's files or report, and that an
+earlier version's night keeps its own. The tests compare generated files with the real C writer's and
+with a plain model, and try kills, power cuts, disk faults, damaged files and two runs at once.
 
 Each export reads the whole journal. After a year of 5,000 postings a night, that was 240 MB and a run
 took 0.6 s. A night of 999,999 postings took 2.5 s and 1 GB of memory. Each night's page has every stay
