@@ -80,7 +80,8 @@ lists the sale, since the old writer has a line for it:
 
 A single charge of 0.00 keeps its record, as every ordinary charge has the old writer's bytes. A night
 that an earlier version exported keeps its files and report. A cancellation reverses every record that
-went out, including those two kinds of 0.00.
+went out, including those two kinds of 0.00. If an earlier version's night is lost from the journal and
+exported anew, its packages' records of 0.00 are left out, so expect that when you compare the files.
 
 ## The inputs
 They're CSV with a header row, as in demo/. Amounts are euros with VAT included, such as 28.50.
