@@ -111,70 +111,81 @@ legacy/ has the old writer and reader, and legacy/revfile.h describes the files.
 finer rules.
 
 ## How far it's checked
-**Proved,** for every input, of the calls that return. The proofs begin once the CSV files and the
-journal have been read, and end at the calls that save.
+**Proved,** for every input. All the proofs share these limits:
+- They begin once the CSV files and the journal have been read, and end at the calls that save. They
+  don't rule out a crash, such as running out of memory.
+- They suppose that the journal holds what earlier runs saved in these books. It has a page for each
+  night, which is proved to read back as it was written. Noticing a damaged page, or that the first or
+  latest pages were lost, is only tested. A page from another copy of the books isn't noticed.
+
+A *piece* is what one sale earns on one night in one category: room, meal or spa. It's *waiting* until
+that night, and then goes out as *records*, which are the lines of a file.
 
 Dividing and taxing (src/accounts.stet, packages.stet, records.stet and tariff.stet):
 - A package has one piece for each night and category that it includes, with its meals and spa visits
-  spread evenly. The pieces add up to its price. None is negative, or as much as a cent from its exact
-  share by that hotel's list prices for each night. Which piece gets a spare cent is only tested.
+  spread evenly. The pieces add up to its price. None is negative, and each is less than a cent from its
+  exact share by that hotel's list prices for each night. Which piece gets a spare cent is only tested.
 - A single charge is one piece, for tonight and in its own category.
 - A piece's records have its night and category, and the hotel's rate for that category on the night
-  that they go out. They add up to its gross, and to its VAT at the nearest cent. There's just one
-  unless it's left out or too large for a field, and each has the piece's sign.
-- A record is left out just if it's for a package's piece of 0.00. The others stay as they were, in
-  order, and no total of gross or VAT changes for any date, category or rate.
+  that they go out. They add up to its gross, and to its VAT at the nearest cent. A piece is split only
+  if it's too large for a field, and each record has the piece's sign.
+- A package's piece of 0.00 gets no record, and every other piece gets at least one. Leaving those out
+  changes no other record or their order, and no total of gross or VAT for any date, category or rate.
 - The rates and prices in force are those of the hotel's latest row that has begun.
 
 Changing a stay (src/accounts.stet, credits.stet and remainders.stet):
-- A change drops the waiting pieces. Its balance goes out like a package sold tonight, or with no nights
-  left, as a fee, a credit or nothing.
-- A credit's refunds add up to it, and each has an exported piece's date, category and rate. No piece's
-  share is as much as a cent from its exact share by what remains. The refunds' order, and which piece
+- A change drops the waiting pieces. The new price, less what has gone out, is divided like a package
+  sold tonight. With no nights left, it goes out as a fee, a credit or nothing.
+- A credit's refunds add up to it, and each has an exported piece's date, category and rate. It's shared
+  in proportion to what remains of each piece, to less than a cent. The refunds' order, and which piece
   gets a spare cent, are only tested.
 - After any changes, a package's records on each date, category and rate come to zero or more, with the
   VAT on that at the nearest cent. If it's canceled or changed to 0.00, they come to no gross and no VAT.
-  That supposes that the journal holds what earlier runs saved.
 
 From night to night (src/history.stet, acceptance.stet and main.stet):
 - Without `--first-night`, an export makes no folder and saves nothing unless the journal has a night.
   With it, nothing is saved unless the journal is empty or begins with that night. Finding the
   journal's nights on disk is only tested.
 - A new night directly follows the journal's latest, and is worked out from all of the journal's
-  nights, in order and with no gap. Noticing that its first or latest nights were lost is only tested.
+  nights, in order and with no gap.
 - Each posting that was read is entered once, for its own hotel. Every piece that's due goes out,
   except a package's of 0.00, and none early.
 - A cancellation's records are the sale's exported records, with the same nights, categories and
   rates, and with the gross and VAT negated.
-- Over any number of nights, and any changes of rates and prices, nothing is exported or reversed
-  twice. A sale's records and waiting pieces add up to its latest price, and a canceled sale's records
-  add up to no revenue and no VAT. That supposes that the journal holds what earlier runs saved. A page's
-  bytes are proved to read back as its night, but keeping them safe on disk is only tested.
-- The audit refuses a night just if it reuses a reference, cancels a sale that's unknown or already
-  canceled, lacks a rate or a price that it needs, has a stay that runs past the year 9999, or has a
-  change that isn't allowed. That's one of a sale that's unknown, canceled, a single charge, or sold or
-  changed tonight, or one with nights left and a price below what has gone out. That the rest of the
-  command accepts a good night is only tested.
+- Over any number of nights, and any changes of rates and prices, nothing is booked or reversed twice.
+  But exporting a night again writes its files again, even if they were moved away, so it's up to you
+  to deliver them only once.
+- A sale's records and waiting pieces add up to its latest price. If it's canceled, they add up to no
+  revenue and no VAT.
+- The rules for sales refuse a night for each of these reasons, and for no other:
+  - It reuses a reference, or cancels or changes a sale that's unknown or already canceled.
+  - It lacks a rate or a price that it needs, or has a stay that runs past the year 9999.
+  - It changes a single charge, or a package that was sold or already changed tonight.
+  - A change has nights left, and a price below what has gone out.
+
+  A night can also be refused for its input files, its size or the state of the books. That those
+  checks let a good night through is only tested.
 
 The files (src/layout.stet and books.stet):
-- Every line is 45 bytes, with its CR LF, and each field reads back as its value. That includes an
-  amount's sign character, the negative zero of a refund with no VAT, and a trailer's positive zero.
+- Every line is 45 bytes, with its CR LF, and each field holds its value. That includes an amount's
+  sign character, the negative zero of a refund with no VAT, and a trailer's positive zero. The proof
+  goes by src/layout.stet, which restates legacy/revfile.h. That the C code agrees is only tested.
 - Each hotel that has rates gets a file with its header, each of its records once and in order, and a
   trailer with their count and totals. Only those records count toward its limit of 999,999. That a
   night with more postings than that reconciles is only tested.
-- Every file is reconciled first. A new night's journal page, and its date in `latest`, are saved
-  before any of its files. That page is never saved again, and the night isn't marked finished until
-  all its files are saved. An export removes nothing, moves no other night's page, and succeeds only
-  once the files are saved and the night is marked finished.
+- No file is saved until it has passed the checks below. A new night's journal page, and its date in
+  `latest`, are saved before any of its files, and that page is never saved again.
+- A night is marked finished only once all its files are saved, and an export succeeds only after that.
+  It removes nothing, and moves no other night's page.
 - `reconcile` changes and removes nothing.
-- "Reads back" means by src/layout.stet, which restates legacy/revfile.h. That the C code agrees
-  with it is only tested.
 
-**Checked on every export,** before any file or journal entry is saved. The checks themselves are only
+**Checked on every export,** before any file or journal page is saved. The checks themselves are only
 tested.
 - The old reader accepts each file, and finds the intended count and totals for each category.
-- Each ordinary charge has the bytes that the old writer gives it. Every other difference has a known
-  cause, and the differences add up to the gap between the two files' totals.
+- Each single charge that fits in a field has the bytes that the old writer gives it.
+- Only a package, an amount that's too large for a field, or a cancellation after a change of rate may
+  differ from the old writer. The differences add up to the gap between the two files' totals. That an
+  explanation accounts for its difference's amount isn't checked on export.
 
 **Only tested,** besides what's named above: the C code, reading the options and the CSV files, the
 files' names, the order of hotels and of stays in progress, comparing a repeated night's postings, what
