@@ -931,3 +931,31 @@ test "records of 0.00 in older books are repeated and reversed, but their stay g
     expect run_command(reconcile_command(8)) == CommandResult { stdout: report_with_zeros }
   })
 }
+
+test "an option that takes a value can't be given twice, even with the same value" with scenarios {
+  with_tool(() => {
+    export = first_command([charge])
+    write_file("other", postings_csv(8, ["FNC1,F-1,meal,22,,,,"]))
+    (command, option, value) = each(
+      (export, "--postings", "other"),
+      (export, "--postings", "postings"),
+      (export, "--books", "books"),
+      (export, "--rates", "rates"),
+      (export, "--prices", "prices"),
+      (reconcile_command(8), "--books", "books"),
+    )
+
+    contents = disk_contents()
+    result = run_command("{command} {option}{each(" ", "=")}{value}")
+    expect result.exit_code == 2 and result.stdout == ""
+    expect result.stderr.starts_with("revenue: {option} was given twice")
+    expect disk_contents() == contents
+    start_books([charge])
+  })
+}
+
+test "--first-night takes no value, so it may be given twice" with scenarios {
+  with_tool(() => {
+    expect run_command(first_command([charge]) + " --first-night").exit_code == 0
+  })
+}
