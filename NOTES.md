@@ -19,8 +19,9 @@ written, because it doesn't name the rules below that call for them.
 6. No file goes out unless the old reader accepts it with the right totals, and every difference from
    the old writer has an explanation.
 7. No export starts new books unless it's given `--first-night`.
-8. A run that's refused for a missing or misplaced `--first-night`, a wrong rates or prices file or a
-   stray revenue file changes nothing in the books, and the corrected run then succeeds.
+8. A run that's refused for a missing or misplaced `--first-night`, an option given twice, a wrong rates
+   or prices file or a stray revenue file changes nothing in the books and starts none, and the
+   corrected run then succeeds.
 9. An interrupted export, the first night's included, is finished by running the same command again,
    and then reconciles.
 10. A credit leaves each piece at zero or more, with the VAT on what remains, at its first rate.

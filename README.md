@@ -33,6 +33,7 @@ Books that have started never need it.
 Export every night in turn, even one with no postings. If a run is interrupted, run it again. Back up
 the folder's journal/, which is what cancellations are reversed from. The exit code is 1 if something
 is refused or doesn't reconcile, and 2 for a wrong option or a file that can't be read or written.
+An option that takes a value is wrong if it's given twice, so put all hotels' postings in one file.
 
 Leave the folder's file `latest` in place, even when you restore the journal. It stops exports if the
 backup is too old. If there's no newer one, move `latest` and the lost nights' folders away, export

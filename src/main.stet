@@ -187,7 +187,7 @@ fn run(command: Command) {
 }
 
 fn main() -> u8 {
-  options = cli.read<Options>("revenue") catch e { return cli.report(e) }
+  options = cli.read<Options>("revenue", reject_repeats: true) catch e { return cli.report(e) }
   run(options.command) catch e {
     return match e {
       Refusal(refusal) => stop(1, refusal.message)
