@@ -959,3 +959,46 @@ test "--first-night takes no value, so it may be given twice" with scenarios {
     expect run_command(first_command([charge]) + " --first-night").exit_code == 0
   })
 }
+
+test "rates that were saved as fractions change nothing, and can be corrected" with scenarios {
+  with_tool(() => {
+    is_first_night = each(true, false)
+    if not is_first_night { start_books([stay]) }
+    command = if is_first_night { first_command([charge]) } else { export_command(9, [charge]) }
+    write_file("rates", rates_csv.replace("6,13,23", "0.06,0.13,0.23"))
+    expect_harmless_refusal(
+      command,
+      "rates: room_vat: must be 0 or at least 1, as in 6 for 6%, on line 2",
+    )
+
+    write_file("rates", rates_csv)
+    expect run_command(command).exit_code == 0
+  })
+}
+
+// The page for `stay` on January 8, as the program wrote it for rates of 0.06, 0.13 and 0.23.
+const page_with_fractions = "b1434e8a825b58bf79195a51822b0897f0195a51a103511b527eabed444c49533183"
+  + "8705a48cf4b3060d17a104af2eb6921ba913eec0b0eda205e432c166bf795e8df3cd0604195a51c0"
+  + "8705194c1d1709195a51c0f4b319a60e43502d3186d2512a8cdeace4e051e283e6195a5100c1c0ba"
+  + "859414bb286e4ebee822eb00021930750103a205e432c166bf795e8df3cd0604195a51c08705194c"
+  + "1d1709195a51c0f4b319a60ee0a303bf795e8df3cd195b51c08705194c1d195b51c0f4b319a60e19"
+  + "5c51c08705194c1d"
+
+test "what went out at a rate below 1% is still repeated, reversed and credited at it"
+    with scenarios {
+  with_tool(() => {
+    page = codec.from_hex(page_with_fractions) else panic("it's hex")
+    write_file("books/journal/2027-01-08", page)
+    expect try_export(8, [stay]).exit_code == 0
+    expect details(8) == [
+      `D20270108P-1         ROOM0006000750{000000D`,
+      `D20270108P-1         SPA 0023000375{000000I`,
+    ]
+
+    export_night(9, [each(cancel_stay, "LIS1,P-1,change,0,0,,,")])
+    expect details(9) == [
+      `D20270108P-1         ROOM0006000750}000000M`,
+      `D20270108P-1         SPA 0023000375}000000R`,
+    ]
+  })
+}
