@@ -1,5 +1,6 @@
 import ./rows { BadInput }
 import ./samples { january, prices_header, rates_header }
+import ./terms { Percent }
 
 test "the latest row that has begun is in force, in whatever order the rows come" {
   rows = ["LIS1,2027-01-10,7,13,23", "FNC1,2027-01-01,4,12,22", "LIS1,2027-01-05,6,13,23"]
@@ -59,4 +60,24 @@ test "a file with both sets of columns gives the rates and the prices each their
   text = "hotel,since,room,meal,spa,spa_vat,meal_vat,room_vat\nLIS1,2027-01-01,95,30,65,23,13,6"
   expect read_rates(text).on("LIS1", january(8)) == Rates { room: 6, meal: 13, spa: 23 }
   expect read_prices(text).on("LIS1", january(8)) == Prices { room: 95, meal: 30, spa: 65 }
+}
+
+test "in any row, a percentage is read as written, and is refused as a fraction" {
+  category = each(Category.all)
+  since = january(each(1, 9, 31))
+  for hundredths in 100..=9999 {
+    rate = Percent.units(hundredths)
+    expect read_rates(rates_with(rate, category, since)).on("LIS1", since)?.of(category) == rate
+  }
+
+  for percent in 1..=99 {
+    expect rates_problem(rates_with(Percent.units(percent), category, since))
+      == "{category.name}_vat: must be 0 or at least 1, as in 6 for 6%, on line 3"
+  }
+}
+
+// A file whose second row has this rate. All its other rates are 0.
+fn rates_with(rate: Percent, category: Category, since: Date) -> Text {
+  cells = Category.all.map(other => if other == category { "{rate}" } else { "0" })
+  "{rates_header}LIS1,2027-01-05,0,0,0\nLIS1,{since},{cells.join(",")}"
 }
