@@ -87,6 +87,7 @@ exported anew, its packages' records of 0.00 are left out, so expect that when y
 ## The inputs
 They're CSV with a header row, as in demo/. Amounts are euros with VAT included, such as 28.50.
 A number has at most two decimal places and no mark for thousands, so 12.000 is refused.
+Write 6% as 6. A rate above 0 and below 1, such as 0.06, is refused in any row, in force or not.
 
 | File | Columns |
 |-|-|

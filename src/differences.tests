@@ -30,8 +30,11 @@ fn close(earlier: [Night], actions: [Action], rates: Rates) -> Night {
   postings = actions.map(action => Posting { hotel: "LIS1", reference: "F-1", action })
   var audit = Audit(january(8 + earlier.size), postings)
   for night in earlier { audit.recall(night) }
-  row = "LIS1,2027-01-01,{rates.room},{rates.meal},{rates.spa}"
-  audit.close(Tariff { rates: read_rates(rates_header + row), prices: read_prices(prices_csv) })
+
+  // The rates don't come from a file, since older books may have ones that a file no longer can.
+  var schedule = read_rates(rates_header)
+  schedule.add("LIS1", january(1), rates)
+  audit.close(Tariff { rates: schedule, prices: read_prices(prices_csv) })
 }
 
 fn reconciled(night: Night) -> Reconciliation {

@@ -642,6 +642,7 @@ type Column = Int where 0 <= it < 3
 type Cents = Int where 0 <= it <= 25_000_000
 type Few = Int where 0 <= it <= 5
 type Hundredths = Int where 0 <= it <= 9999
+type RateHundredths = Hundredths where it == 0 or it >= 100
 
 // A change's price, by how it compares with what has gone out.
 type NewPrice = any_price(Cents) | a_little_more(Few) | a_little_less(Few) | nearly_free(Few)
@@ -653,7 +654,7 @@ type Step =
   | cancel(Sale)
   | stay_on(Sale, NewPrice, extra_nights: Few, extra_rooms: Few, meals: Few, spa_visits: Few)
   | leave(Sale, NewPrice)
-  | set_rate(Column, Hundredths)
+  | set_rate(Column, RateHundredths)
   | set_price(Column, Hundredths)
 
 // Takes a step in the model, and returns the posting for it, if there is one.

@@ -54,7 +54,6 @@ test "however its thousands and cents are marked, a number is read as meant or r
 
   if read_cell(whole + cents, column) is some(read) { expect read == meant }
 
-  if column is not :rate(_) or meant <= 9999 {
-    expect read_cell("{Euros.units(meant)}", column) == meant
-  }
+  plain = read_cell("{Euros.units(meant)}", column)
+  expect if column is not :rate(_) or 100 <= meant <= 9999 { plain == meant } else { plain is none }
 }

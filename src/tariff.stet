@@ -25,7 +25,7 @@ pub type Schedule<T> { periods: Map<Hotel, List<Period<T>>> = Map() }
 
 pub data Tariff { rates: Schedule<Rates>, prices: Schedule<Prices> }
 
-fn Schedule.add(edit self, hotel: Hotel, start: Date, take value: T) {
+pub fn Schedule.add(edit self, hotel: Hotel, start: Date, take value: T) {
   edit periods = @periods.get_or_insert(hotel, [])
   if periods.any(period => period.start == start) {
     fail BadRow { reason: "{hotel} already has a row from {start}" }
@@ -63,7 +63,17 @@ fn in_force<T: Copy>(periods: [Period<T>], night: Date) -> Period<T>? {
 const rate_columns: [Str] = ["room_vat", "meal_vat", "spa_vat"]
 const price_columns: [Str] = ["room", "meal", "spa"]
 
-data RateRow is csv.Csv { hotel: Hotel, since: Date, room_vat: Rate, meal_vat: Rate, spa_vat: Rate }
+// A spreadsheet may save 6% as 0.06. `Rate` itself has to allow that, since older books may have
+// it.
+type GivenRate = Rate where it == 0 or it >= 1, "must be 0 or at least 1, as in 6 for 6%"
+
+data RateRow is csv.Csv {
+  hotel: Hotel,
+  since: Date,
+  room_vat: GivenRate,
+  meal_vat: GivenRate,
+  spa_vat: GivenRate,
+}
 
 data PriceRow is csv.Csv {
   hotel: Hotel,
