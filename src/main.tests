@@ -1003,3 +1003,18 @@ test "what went out at a rate below 1% is still repeated, reversed and credited 
     ]
   })
 }
+
+test "a mistyped hotel in the rates or prices changes nothing, and can be corrected"
+    with scenarios {
+  with_tool(() => {
+    is_first_night = each(true, false)
+    if not is_first_night { start_books([stay]) }
+    command = if is_first_night { first_command([charge]) } else { export_command(9, [charge]) }
+    (name, text, other) = each(("rates", rates_csv, "prices"), ("prices", prices_csv, "rates"))
+    row = "{january(each(2, 9, 31))},7,13,23"
+    write_file(name, "{text}\nLISI,{row}")
+    expect_harmless_refusal(command, "{other}: there's no row for LISI")
+    write_file(name, "{text}\nLIS1,{row}")
+    expect run_command(command).exit_code == 0
+  })
+}
