@@ -9,6 +9,7 @@ import ./nights { Night }
 import ./postings { Posting, read_postings }
 import ./rows
 import ./tariff { Tariff, read_prices, read_rates }
+import ./terms { Hotel }
 
 // Writes a hotel group's nightly revenue files.
 data Options { command: Command }
@@ -61,6 +62,11 @@ fn export(date: Date, options: Export) -> Text {
       and read == posted
       and last read_tariff returned tariff
       and identical(tariff, used)
+  }
+
+  // Its rates and prices are for the same hotels, so no code is mistyped in just one of them.
+  claim before new_night(_, _, _, used) {
+    every hotel: Hotel { used.rates.hotels().has(hotel) == used.prices.hotels().has(hotel) }
   }
 
   // No books are started unless that's asked for, and it can only be asked for their first night.
