@@ -84,6 +84,8 @@ written, because it doesn't name the rules below that call for them.
 - Postings come with no count or total.
 - The rates file needs `room_vat`, `meal_vat` and `spa_vat`, and the prices file `room`, `meal` and `spa`.
   Neither set of names stands in for the other. Any further columns are ignored.
+- A mistake within the rates or the prices is reported before any hotel that's in only one of them.
+  Every such hotel is then named, with the file that lacks it.
 - What an earlier version exported at a rate below 1% is still reversed or credited at that rate.
 - New books may start on any night, with `--first-night`. After that, only the next night is accepted.
 - Books have started once their journal has a night, even an unfinished one. A folder that's empty, or

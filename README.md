@@ -102,6 +102,15 @@ Write 6% as 6. A rate above 0 and below 1, such as 0.06, is refused in any row, 
 | `change` | Gives the package with this hotel and reference a new `amount` for its whole stay. `nights` are the nights left, counting tonight, and `rooms`, `meals` and `spa_visits` describe those as for a package. With 0 nights, the three are empty or 0. |
 | `cancel` | Undoes the sale with this hotel and reference, fees and credits included. |
 
+The rates and the prices must name the same hotels, whatever their rows' dates, so that a mistyped code
+is refused. A hotel that sells no packages needs a row with three empty prices, as in `OPO1,2027-01-01,,,`.
+These slips still go unnoticed, and leave a hotel with its old rate or price:
+- the same mistyped code in both files;
+- a code that's mistyped as another of your hotels', which then gets that row;
+- a row that's left out, or whose date is too late.
+
+Nor is a date that's too early noticed, or a wrong number that's allowed, such as a rate of 60 for 6.
+
 Postings come with no count or total, so a file that's cut off at the end of a line can't be noticed.
 Its missing postings go in the next night, with that night's date.
 
@@ -150,6 +159,7 @@ From night to night (src/history.stet, acceptance.stet and main.stet):
   journal's nights on disk is only tested.
 - A new night directly follows the journal's latest, and is worked out from all of the journal's
   nights, in order and with no gap.
+- A new night is only made from rates and prices that name the same hotels.
 - Each posting that was read is entered once, for its own hotel. Every piece that's due goes out,
   except a package's of 0.00, and none early.
 - A cancellation's records are the sale's exported records, with the same nights, categories and

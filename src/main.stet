@@ -66,7 +66,9 @@ fn export(date: Date, options: Export) -> Text {
 
   // Its rates and prices are for the same hotels, so no code is mistyped in just one of them.
   claim before new_night(_, _, _, used) {
-    every hotel: Hotel { used.rates.hotels().has(hotel) == used.prices.hotels().has(hotel) }
+    every hotel: Hotel {
+      used.rates.hotels().has(hotel) == used.prices.hotels().has(hotel)
+    }
   }
 
   // No books are started unless that's asked for, and it can only be asked for their first night.
@@ -172,10 +174,20 @@ fn reconcile(date: Date, options: Reconcile) -> Text {
 }
 
 fn read_tariff(options: Export) -> Tariff {
-  Tariff {
-    rates: read_table(options.rates, read_rates),
-    prices: read_table(options.prices, read_prices),
+  rates = read_table(options.rates, read_rates)
+  prices = read_table(options.prices, read_prices)
+
+  // A mistyped code would pass for another hotel's, and leave the real one with its old row.
+  var gaps = List<Text>()
+  for (file, missing) in [
+    (options.rates.text(), prices.hotels_not_in(rates)),
+    (options.prices.text(), rates.hotels_not_in(prices)),
+  ] {
+    if not missing.is_empty() { gaps.push("{file}: there's no row for {missing.join(", ")}") }
   }
+
+  if not gaps.is_empty() { fail Refusal { message: gaps.join("; ") } }
+  Tariff { rates, prices }
 }
 
 fn read_table<T: Owned>(file: cli.File, read: fn(Str) -> T fails rows.BadInput) -> T {

@@ -78,7 +78,7 @@ test "a cancellation reverses what went out, even if the old rates and prices ar
   with_tool(() => {
     start_books([stay])
     write_file("rates", rates_header + "LIS1,2020-01-01,25,25,25")
-    write_file("prices", prices_header)
+    write_file("prices", prices_header + "LIS1,2020-01-01,,,")
     export_night(9, [])
     export_night(10, [cancel_stay])
     expect details(8) + details(9) == [
@@ -161,6 +161,8 @@ test "one bad posting stops the whole night, which can then be corrected" with s
 test "a night isn't used up by a table that has no rates for it" with scenarios {
   with_tool(() => {
     write_file("rates", rates_header)
+    expect try_start([]) == refused("rates: there's no row for FNC1, LIS1")
+    write_file("prices", prices_header)
     expect try_start([]) == refused("no hotel has VAT rates for 2027-01-08")
   })
 }
@@ -370,6 +372,7 @@ test "every stray is named, even a folder or a file that has taken an exported o
 test "a hotel's file is a stray in a night that didn't have that hotel" with scenarios {
   with_tool(() => {
     write_file("rates", rates_csv + "\nOPO1,2027-01-09,6,13,23")
+    write_file("prices", prices_csv + "\nOPO1,2027-01-09,,,")
     start_quiet_books(last_day: 9)
     write_file("books/2027-01-08/OPO1.rev", "")
     expect run_command(reconcile_command(8)) == refused(strays_on(8, "OPO1.rev"))
@@ -1016,5 +1019,31 @@ test "a mistyped hotel in the rates or prices changes nothing, and can be correc
     expect_harmless_refusal(command, "{other}: there's no row for LISI")
     write_file(name, "{text}\nLIS1,{row}")
     expect run_command(command).exit_code == 0
+  })
+}
+
+test "every hotel that either file lacks is named, after any mistake within one" with scenarios {
+  with_tool(() => {
+    command = first_command([])
+    write_file("rates", rates_csv + "\nOPO1,2027-01-01,6,13,23\nLISI,2027-01-09,7,13,23")
+    write_file("prices", prices_csv + "\nFNCI,2027-01-09,1.000,,")
+    expect_harmless_refusal(
+      command,
+      "prices: room: must be a number with at most 2 decimal places, on line 4",
+    )
+
+    write_file("prices", prices_csv + "\nFNCI,2027-01-09,1000,,\nFNCI,2027-01-10,90,,")
+    expect_harmless_refusal(
+      command,
+      "rates: there's no row for FNCI; prices: there's no row for LISI, OPO1",
+    )
+  })
+}
+
+test "a hotel that sells no packages needs only a row of empty prices, of any date" with scenarios {
+  with_tool(() => {
+    write_file("rates", rates_csv + "\nOPO1,2027-01-01,6,13,23")
+    write_file("prices", prices_csv + "\nOPO1,{january(each(1, 31))},,,")
+    start_books(["OPO1,F-1,room,106,,,,"])
   })
 }

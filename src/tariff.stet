@@ -55,6 +55,15 @@ pub fn Schedule.hotels(self) -> List<Hotel> {
   @periods.keys().sorted()
 }
 
+// The hotels that have a row here, of any date, and none in `other`.
+pub fn Schedule.hotels_not_in<T, U>(self, other: Schedule<U>) -> List<Hotel> {
+  claim every hotel: Hotel {
+    result.has(hotel) == (@hotels().has(hotel) and not other.hotels().has(hotel))
+  }
+
+  @hotels().filter(hotel => not other.periods.has(hotel))
+}
+
 fn in_force<T: Copy>(periods: [Period<T>], night: Date) -> Period<T>? {
   periods.filter(period => period.start <= night).max_by(period => period.start)
 }
