@@ -1047,3 +1047,28 @@ test "a hotel that sells no packages needs only a row of empty prices, of any da
     start_books(["OPO1,F-1,room,106,,,,"])
   })
 }
+
+fn rooms_with_notes(notes: [Str]) -> Text {
+  var text = postings_csv(8, []).replace("\n", ",note\n")
+  for i, note in notes {
+    text.add("2027-01-08,LIS1,F-{i + 1},room,120.00,,,,,{note}\n")
+  }
+
+  text
+}
+
+test "ditto marks swallow no posting, whether the night is new or repeated" with scenarios {
+  with_tool(() => {
+    command = first_command([])
+    for _ in 0..2 {
+      write_file("postings", rooms_with_notes(["tour group", `"`, `"`]))
+      expect_harmless_refusal(
+        command,
+        "postings: a cell has a line break, perhaps from a stray quote, on line 3",
+      )
+
+      write_file("postings", rooms_with_notes([`"tour group, late"`, `""""`, `""""`]))
+      expect run_command(command).exit_code == 0 and details(8).size == 3
+    }
+  })
+}
