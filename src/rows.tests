@@ -57,3 +57,48 @@ test "however its thousands and cents are marked, a number is read as meant or r
   plain = read_cell("{Euros.units(meant)}", column)
   expect if column is not :rate(_) or 100 <= meant <= 9999 { plain == meant } else { plain is none }
 }
+
+table Input | header: Str                             | cells: Str {
+  postings  | "hotel,night,reference,kind,amount,nights,rooms,meals,spa_visits" | "F-1,room,1,,,,"
+  rates     | "hotel,since,room_vat,meal_vat,spa_vat" | "6,13,23"
+  prices    | "hotel,since,room,meal,spa"             | "95,30,65"
+}
+
+fn Input.count_rows(self, text: Str) -> Int {
+  match self {
+    :postings => read_postings(text, january(8)).size
+    :rates => read_rates(text).hotels().size
+    :prices => read_prices(text).hotels().size
+  }
+}
+
+table Note      | cell: Str    | is_one_line: Bool {
+  plain         | "late"       | true
+  comma         | `"one, two"` | true
+  doubled_quote | `""""`       | true
+  ditto         | `"`          | false
+  line_feed     | "\"a\nb\""   | false
+  both_breaks   | "\"a\r\nb\"" | false
+  lone_return   | "\"a\rb\""   | false
+}
+
+// The first note is in the header.
+test "every line is read as its own row, or else the first that runs on is named" (
+  notes: [Note; 4],
+) {
+  input = each(Input.all)
+  blank_lines = each(0, 2)
+  var lines = List.filled(blank_lines, Text(""))
+  for i, note in notes {
+    cells: Text = if i == 0 { input.header } else { "H{i},2027-01-08,{input.cells}" }
+    lines.push("{cells},{note.cell}")
+  }
+
+  ending = each("\n", "\r\n")
+  text = lines.join(ending) + each("", ending)
+  match notes.find_where(note => not note.is_one_line) {
+    none => expect input.count_rows(text) == 3
+    some(at) => expect input.count_rows(text) fails BadInput(bad)
+      and bad.message.ends_with(", on line {blank_lines + at + 1}")
+  }
+}
