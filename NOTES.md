@@ -20,8 +20,8 @@ written, because it doesn't name the rules below that call for them.
    the old writer has an explanation.
 7. No export starts new books unless it's given `--first-night`.
 8. A run that's refused for a missing or misplaced `--first-night`, an option given twice, a wrong rates
-   or prices file or a stray revenue file changes nothing in the books and starts none, and the
-   corrected run then succeeds.
+   or prices file, a line break in a cell or a stray revenue file changes nothing in the books and
+   starts none, and the corrected run then succeeds.
 9. An interrupted export, the first night's included, is finished by running the same command again,
    and then reconciles.
 10. A credit leaves each piece at zero or more, with the VAT on what remains, at its first rate.
@@ -81,6 +81,9 @@ written, because it doesn't name the rules below that call for them.
 - Every hotel that has rates for a night gets a file, even an empty one.
 - A hotel can use a reference for only one sale, ever, even if that's canceled. Case matters.
 - One bad posting refuses the whole night, for all hotels. So does a posting dated another night.
+- A line break is a CR or an LF. One in a cell is reported at the line where its row begins. It also
+  refuses a repeated or unfinished night's postings, which once mended must be the ones that went out.
+  So a posting that an earlier version swallowed is left out of those, and goes in a later night.
 - Postings come with no count or total.
 - The rates file needs `room_vat`, `meal_vat` and `spa_vat`, and the prices file `room`, `meal` and `spa`.
   Neither set of names stands in for the other. Any further columns are ignored.

@@ -88,6 +88,8 @@ exported anew, its packages' records of 0.00 are left out, so expect that when y
 They're CSV with a header row, as in demo/. Amounts are euros with VAT included, such as 28.50.
 A number has at most two decimal places and no mark for thousands, so 12.000 is refused.
 Write 6% as 6. A rate above 0 and below 1, such as 0.06, is refused in any row, in force or not.
+No cell may have a line break, even in the header or an ignored column, since two ditto marks (`"`) would
+join their rows into one. Quoted commas and doubled quotes are fine, so write a ditto mark as `""""`.
 
 | File | Columns |
 |-|-|
