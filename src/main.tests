@@ -1072,3 +1072,36 @@ test "ditto marks swallow no posting, whether the night is new or repeated" with
     }
   })
 }
+
+// Exports a night for each list of rows, starting on January 8.
+fn export_all(folder: Str, nightly_rows: [List<Str>]) {
+  for i, posted in nightly_rows {
+    command = if i == 0 { first_command(posted) } else { export_command(8 + i, posted) }
+    expect run_command(command.replace("--books books", "--books {folder}")).exit_code == 0
+  }
+}
+
+fn put_page(day: Int, page: [u8]) { write_file("books/journal/{january(day)}", page) }
+
+fn trial_page(day: Int) -> List<u8> {
+  read_file_bytes("trial/journal/{january(day)}") else panic("it was exported")
+}
+
+fn stops_fitting(day: Int) -> Text {
+  "the journal stops fitting at {january(day)}, since these books didn't save that page"
+}
+
+test "a page from trial books revives no canceled stay, even if it's the latest" with scenarios {
+  with_tool(() => {
+    export_all("books", [[stay], [cancel_stay]])
+    export_all("trial", [[stay], []])
+    next = each(10, 11)
+    for day in 10..next { export_night(day, []) }
+    own = journal_page(9)
+    put_page(9, trial_page(9))
+    expect_harmless_refusal(export_command(next, []), stops_fitting(9))
+    put_page(9, own)
+    export_night(next, [])
+    expect details(next).is_empty()
+  })
+}
