@@ -1105,3 +1105,58 @@ test "a page from trial books revives no canceled stay, even if it's the latest"
     expect details(next).is_empty()
   })
 }
+
+// How trial books differ from the real ones.
+type Trial = same_inputs | extra_charge(Column) | other_rates | other_prices
+
+test "whichever pages are swapped, a night goes out as it would have, or not at all" (
+  trial: Trial,
+  is_swapped: [Bool; 3],
+  keeps_latest: Bool,
+) with scenarios {
+  set_time_limit(120s)
+  with_tool(() => {
+    real: List<List<Str>> = [[stay], [], []]
+    export_all("books", real)
+    export_all("untouched", real + [[cancel_stay]])
+
+    var tried = copy real
+    match trial {
+      :same_inputs => {}
+      :extra_charge(night) => tried[night].push(charge)
+      :other_rates => write_file("rates", rates_csv.replace(",6,", ",9,"))
+      :other_prices => write_file("prices", prices_csv.replace(",100,", ",101,"))
+    }
+
+    export_all("trial", tried)
+    own = [8, 9, 10].map(journal_page)
+    for day in 8..=10 {
+      if is_swapped[day - 8] { put_page(day, trial_page(day)) }
+    }
+
+    if not keeps_latest { remove_file("books/latest") }
+    wrong = [8, 9, 10].filter(day => journal_page(day) != own[day - 8])
+
+    // The other nights still repeat, and that doesn't make a wrong page pass.
+    for day in 8..=10 {
+      command = if day == 8 { first_command(real[0]) } else { export_command(day, real[day - 8]) }
+      if wrong.has(day) {
+        expect_harmless_refusal(command, stops_fitting(day))
+        expect_harmless_refusal(reconcile_command(day), stops_fitting(day))
+      } else {
+        expect run_command(command).exit_code == 0
+      }
+    }
+
+    for day in wrong {
+      expect_harmless_refusal(export_command(11, [cancel_stay]), stops_fitting(day))
+      put_page(day, own[day - 8])
+    }
+
+    export_night(11, [cancel_stay])
+    for day in 8..=11 {
+      name = "{january(day)}/LIS1.rev"
+      expect read_file("books/{name}") == read_file("untouched/{name}")
+    }
+  })
+}
