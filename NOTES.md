@@ -1,12 +1,9 @@
 # Notes
 
 ## Open questions
-The ticket "Leave out the records of 0.00" asks for every such record to go. Two kinds are still
-written, because it doesn't name the rules below that call for them.
-- Should a single charge of 0.00 be left out too? Rule 3 gives it the old writer's bytes, so it keeps
-  its record, and so does its cancellation.
-- Should a cancellation skip the records of 0.00 that an earlier version exported? Rule 2 reverses each
-  record that went out, so those are reversed too, by records of 0.00.
+- Should a night whose own page was swapped still repeat, finish or reconcile? The ticket "Five slips"
+  refuses only a new night. But the wrong page would write other files than the night's first, against
+  rule 14, so that night is refused too, until its page is put back. The other nights aren't affected.
 
 ## Rules that must always hold
 1. A package's pieces add up to its price, to the cent. After any changes, an uncanceled package's
@@ -20,16 +17,19 @@ written, because it doesn't name the rules below that call for them.
    the old writer has an explanation.
 7. No export starts new books unless it's given `--first-night`.
 8. A run that's refused for a missing or misplaced `--first-night`, an option given twice, a wrong rates
-   or prices file, a line break in a cell or a stray revenue file changes nothing in the books and
-   starts none, and the corrected run then succeeds.
+   or prices file, a line break in a cell, a swapped page or a stray revenue file changes nothing in the
+   books and starts none, and the corrected run then succeeds.
 9. An interrupted export, the first night's included, is finished by running the same command again,
-   and then reconciles.
+   and then reconciles. It's never taken for a swapped page.
 10. A credit leaves each piece at zero or more, with the VAT on what remains, at its first rate.
 11. A package that's canceled or changed to 0.00 leaves no gross and no VAT on any date, category or rate.
 12. A later change never alters an earlier night's files or report.
 13. Leaving out records of 0.00 changes no total of gross or VAT, for any date, category or rate.
 14. A night that's already exported repeats and reconciles with its first files and report, even if an
-    earlier version gave it records of 0.00.
+    earlier version gave it records of 0.00. The very first version's nights keep their files, and print
+    the corrected explanations.
+15. No new night goes out while any page differs from the one that these books saved, within the limits
+    that README.md gives.
 
 ## Other rules
 - The layout in legacy/ is the controllers' layout.
@@ -43,6 +43,8 @@ written, because it doesn't name the rules below that call for them.
 - A package's piece of 0.00 gets no record, even if an earlier version sold the stay. Any other piece
   does, even if its VAT is 0.00. A sale with no records still uses its reference, and can be changed or
   canceled. A night that an earlier version left unfinished is finished with its records of 0.00.
+- A single charge of 0.00 keeps its record, and so does its cancellation. A cancellation reverses an
+  earlier version's records of 0.00.
 - The trailer, the report and the limit of 999,999 count only the records that are written. So a hotel
   may have more postings than that in a night, and the old writer is still sent them all.
 - A package that's sold or canceled with no record is a difference, and one whose only record has the
@@ -100,6 +102,7 @@ written, because it doesn't name the rules below that call for them.
 - A night's folder may be moved away once it's delivered. A lost or damaged journal stops new exports,
   and so does one that's restored from before the latest night. That's noticed as long as the night's
   folder or the file `latest` is still there.
+- Of several swapped pages, a new night's refusal names the earliest.
 - A journal that has a night as both finished and unfinished, as a restored backup may, stops both
   commands until one of the two is removed.
 - `reconcile` refuses a night whose folder has a name that ends in `.rev`, in any mix of capitals, and

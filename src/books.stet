@@ -4,13 +4,16 @@
 //     journal/2027-01-08             that night's entries, which never change
 //     journal/2027-01-09.unfinished  a night that's decided, but whose files may not all be written
 //     latest                         the latest night's date, which outlasts a loss of the journal
+//     fingerprints                   a hash of each page, which tells it from other books' pages
 //
 // A night is in the journal before any of its files exists, so no record can go out and then be
-// forgotten or worked out differently.
+// forgotten or worked out differently. Its fingerprint is saved before that, so an interrupted
+// export never leaves a page that doesn't fit.
 import bytes { Bytes }
 import crc
 import io
 import time { Date, epoch_day }
+import xxh
 import ./batch { Batch }
 import ./nights { Night }
 import ./terms { Hotel }
@@ -21,6 +24,7 @@ pub type Books {
   lock: io.Lock,
   pub readonly dates: List<Date>,
   pub readonly unfinished: List<Date>,
+  fingerprints: Fingerprints,
 }
   // No night is there twice, or is missing between two others.
   claim every i in 1..@dates.size { @dates[i - 1].plus_days(1) == @dates[i] }
@@ -29,7 +33,9 @@ pub type Problem =
   | missing_page(Date)
   | damaged_page(Date)
   | repeated_page(Date)
+  | foreign_page(Date)
   | damaged_latest
+  | damaged_fingerprints
   | unfinished(Date)
   | out_of_turn(latest: Date)
   | not_started(folder: Text)
@@ -41,7 +47,11 @@ pub Problem is Shown {
       :missing_page(date) => "the journal has lost {date}, so restore it from a backup"
       :damaged_page(date) => "the journal for {date} is damaged, so restore it from a backup"
       :repeated_page(date) => "the journal has {date} twice, as finished and as unfinished"
+      :foreign_page(date) =>
+        "the journal stops fitting at {date}, since these books didn't save that page"
       :damaged_latest => "the file named latest has to hold the date of the latest night exported"
+      :damaged_fingerprints =>
+        "the file named fingerprints is damaged, so restore it from a backup or move it away"
       :unfinished(date) => "the export of {date} didn't finish, so run it again"
       :out_of_turn(latest) => "nights go out one after another, and the latest is {latest}"
       :not_started(folder) =>
@@ -54,6 +64,11 @@ pub Problem is Shown {
 // `first_date` shows whether the journal's earliest pages have been lost.
 data Page { first_date: Date, night: Night }
 Page is Bytes { is_saved = true }
+
+// A night may have one though it has no page, if that was lost or its export was interrupted. An
+// earlier version's page has none until the next new night.
+data Fingerprints { by_night: Map<Date, u64> = Map() }
+Fingerprints is Bytes { is_saved = true }
 
 const unfinished_suffix = ".unfinished"
 
@@ -72,7 +87,7 @@ pub fn Books.open(folder: Path) -> Books {
   }
 
   unfinished = names.filter_map(name => Date.parse(try name.strip_suffix(unfinished_suffix)))
-  Books { folder, lock, dates, unfinished }
+  Books { folder, lock, dates, unfinished, fingerprints: read_fingerprints(folder) }
 }
 
 // Opens the books for an export that wasn't asked to start them. They've started once the journal
@@ -93,8 +108,12 @@ pub fn Books.open_for_first_night(folder: Path, date: Date) -> Books {
   io.make_folders(folder)
   books = Books.open(folder)
 
-  // This refuses a damaged page, and a journal whose earliest night isn't really the first.
-  for exported in books.dates { _ = books.night(exported) }
+  // This refuses a damaged page, and a journal whose earliest night isn't really the first. A later
+  // page from other books doesn't stop the first night from being repeated.
+  for exported in books.dates {
+    _ = books.night(exported) catch Problem.foreign_page(_) {}
+  }
+
   if books.dates.first() is some(first) and first != date { fail Problem.already_started(first) }
   books
 }
@@ -108,6 +127,14 @@ fn dates_gone_out(folder: Path) -> List<Date> {
 
   latest = Date.parse(noted.trim()) else fail Problem.damaged_latest
   undelivered + [latest]
+}
+
+fn read_fingerprints(folder: Path) -> Fingerprints {
+  saved = io.read(fingerprints_path(folder)) catch io.Error { reason: :missing, .. } {
+    return Fingerprints {}
+  }
+
+  decode_fingerprints(saved) else fail Problem.damaged_fingerprints
 }
 
 pub fn Books.has(self, date: Date) -> Bool { @dates.has(date) }
@@ -130,17 +157,24 @@ pub fn Books.night(self, date: Date) -> Night {
   require @has(date)
   claim if succeeds { result.date == date }
 
-  // It's the whole night, as its page has it.
+  // It's the whole night, as its page has it, and that page fits any fingerprint the night has.
   claim if succeeds {
     last io.read(@page_path(date, @is_finished(date))) returned contents
       and decode_page(contents)?.night == result
+      and if @fingerprints.by_night.get(date) is some(own) { fingerprint(contents) == own }
   }
 
   saved = io.read(@page_path(date, @is_finished(date)))
   page = decode_page(saved) else fail Problem.damaged_page(date)
   if page.night.date != date { fail Problem.damaged_page(date) }
+  if not @is_own_page(date, saved) { fail Problem.foreign_page(date) }
   if page.first_date != @dates[0] { fail Problem.missing_page(page.first_date) }
   take page.night
+}
+
+fn Books.is_own_page(self, date: Date, page: [u8]) -> Bool {
+  own = @fingerprints.by_night.get(date) else return true
+  fingerprint(page) == own
 }
 
 pub spec fn Books.is_next(self, date: Date) -> Bool {
@@ -165,18 +199,26 @@ pub fn Books.dates_before(self, date: Date) -> [Date] {
 pub fn Books.export(take self, batch: Batch) {
   proved require @has(batch.night.date) or @is_next(batch.night.date)
 
-  // A new night's page is saved first, and never again. All else that's saved is the latest night's
-  // date, and then the batch's files.
+  // A new night's fingerprint is saved first and then its page, and neither is saved again. All
+  // else that's saved is the latest night's date, and then the batch's files.
   claim before io.save(path, contents, durable) {
     durable
-      and if @has(batch.night.date) or io.save returned _ {
+      and io.save never failed
+      and if @has(batch.night.date) or io.save.calls.size >= 2 {
         @notes_latest(batch, path, contents)
           or (any io.save(noted_at, noted, _) returned _ { @notes_latest(batch, noted_at, noted) })
             and any file in batch.files {
               path == @file_path(batch.night.date, file.hotel) and contents == file.contents
             }
+      } else if io.save returned _ {
+        path == @page_path(batch.night.date, false)
+          and decode_page(contents)?.night == batch.night
+          and last io.save(fingerprints_path(@folder), listed, _) returned _
+          and decode_fingerprints(listed) is some(Fingerprints { by_night })
+          and by_night.get(batch.night.date) == fingerprint(contents)
+          and every earlier in @dates { @is_kept(by_night, earlier) }
       } else {
-        path == @page_path(batch.night.date, false) and decode_page(contents)?.night == batch.night
+        path == fingerprints_path(@folder)
       }
   }
 
@@ -186,7 +228,7 @@ pub fn Books.export(take self, batch: Batch) {
   claim if succeeds { @is_finished(batch.night.date) or io.rename returned _ }
 
   // Nothing is removed, and only this night's page is moved, so no other night is lost.
-  claim never uses files except [io.save, io.rename, io.make_folders, io.sync]
+  claim never uses files except [io.read, io.save, io.rename, io.make_folders, io.sync]
   claim before io.rename(from, to, durable) {
     durable
       and from == @page_path(batch.night.date, false)
@@ -198,8 +240,9 @@ pub fn Books.export(take self, batch: Batch) {
   unfinished_path = @page_path(date, is_finished: false)
   io.make_folders("{@folder}/journal")
   if is_new {
-    page = Page { first_date: @dates.first() else date, night: batch.night }
-    io.save(unfinished_path, encode_page(page))
+    page = encode_page(Page { first_date: @dates.first() else date, night: batch.night })
+    io.save(fingerprints_path(@folder), encode_fingerprints(@fingerprints_with(date, page)))
+    io.save(unfinished_path, page)
   } else {
     io.sync("{@folder}/journal")  // An earlier run may have been killed before it did this.
   }
@@ -211,6 +254,30 @@ pub fn Books.export(take self, batch: Batch) {
   if not @is_finished(date) {
     io.rename(unfinished_path, @page_path(date, is_finished: true))
   }
+}
+
+// The fingerprints of the journal's pages, and of a new one.
+fn Books.fingerprints_with(self, date: Date, page: [u8]) -> Fingerprints {
+  claim if succeeds { result.by_night.get(date) == fingerprint(page) }
+  claim if succeeds and not @has(date) {
+    every earlier in @dates { @is_kept(result.by_night, earlier) }
+  }
+
+  var by_night = Map<Date, u64>()
+  for i, earlier in @dates {
+    invariant every done in @dates[..i] { @is_kept(by_night, done) }
+
+    by_night[earlier] = @fingerprints.by_night.get(earlier)
+      else fingerprint(io.read(@page_path(earlier, is_finished: true)))
+  }
+
+  by_night[date] = fingerprint(page)
+  Fingerprints { by_night }
+}
+
+// The night has a fingerprint, and if it had one before, it's the same.
+spec fn Books.is_kept(self, by_night: Map<Date, u64>, date: Date) -> Bool {
+  by_night.has(date) and if @fingerprints.by_night.get(date) is some(own) { by_night[date] == own }
 }
 
 spec fn Books.notes_latest(self, batch: Batch, path: Path, contents: [u8]) -> Bool {
@@ -227,6 +294,8 @@ spec fn Books.has_saved(self, batch: Batch) -> Bool {
 
 fn latest_path(folder: Path) -> Path { "{folder}/latest" }
 
+fn fingerprints_path(folder: Path) -> Path { "{folder}/fingerprints" }
+
 fn Books.file_path(self, date: Date, hotel: Hotel) -> Path { "{@folder}/{date}/{hotel}.rev" }
 
 fn Books.page_path(self, date: Date, is_finished: Bool) -> Path {
@@ -237,16 +306,30 @@ fn Books.page_path(self, date: Date, is_finished: Bool) -> Path {
   }
 }
 
-// A checksum comes first, since a damaged amount would otherwise be reversed as if it had gone out.
+fn fingerprint(page: [u8]) -> u64 { xxh.xxh64(page) }
+
 fn encode_page(page: Page) -> List<u8> {
   claim decode_page(result) == page
 
-  body = bytes.encode(page)
-  concat([crc.crc32(0, body).be_bytes(), body])
+  with_checksum(bytes.encode(page))
 }
 
-fn decode_page(saved: [u8]) -> Page? {
+fn decode_page(saved: [u8]) -> Page? { bytes.try_decode<Page>(try checked_body(saved)) }
+
+fn encode_fingerprints(fingerprints: Fingerprints) -> List<u8> {
+  claim decode_fingerprints(result) == fingerprints
+
+  with_checksum(bytes.encode(fingerprints))
+}
+
+fn decode_fingerprints(saved: [u8]) -> Fingerprints? {
+  bytes.try_decode<Fingerprints>(try checked_body(saved))
+}
+
+// A checksum comes first, since a damaged amount would otherwise be reversed as if it had gone out.
+fn with_checksum(body: [u8]) -> List<u8> { concat([crc.crc32(0, body).be_bytes(), body]) }
+
+fn checked_body(saved: [u8]) -> [u8]? {
   checksum = try saved.be32(0)
-  if checksum != crc.crc32(0, saved[4..]) { return none }
-  bytes.try_decode<Page>(saved[4..])
+  if checksum == crc.crc32(0, saved[4..]) { saved[4..] } else { none }
 }

@@ -1160,3 +1160,72 @@ test "whichever pages are swapped, a night goes out as it would have, or not at 
     }
   })
 }
+
+test "a page from books that began on another night is named, and no night is called lost"
+    with scenarios {
+  with_tool(() => {
+    start_quiet_books(last_day: 9)
+    trial = export_command(9, []).replace("--books books", "--books trial --first-night")
+    expect run_command(trial).exit_code == 0
+    put_page(9, trial_page(9))
+    expect_harmless_refusal(export_command(10, []), stops_fitting(9))
+  })
+}
+
+test "an earlier version's page is taken as it is, and can't be swapped after the next night"
+    with scenarios {
+  with_tool(() => {
+    own = codec.from_hex(old_page) else panic("it's hex")
+    put_page(8, own)
+    write_file("books/latest", "2027-01-08")
+    export_night(9, [])
+    put_page(8, codec.from_hex(page_with_zeros) else panic("it's hex"))
+    expect_harmless_refusal(export_command(10, []), stops_fitting(8))
+    put_page(8, own)
+    export_night(10, [])
+  })
+}
+
+test "damaged fingerprints aren't blamed on a page, and can be restored or moved away" (
+  position: u16,
+  bit: u8,
+  has_backup: Bool,
+) with scenarios {
+  with_tool(() => {
+    start_books([])
+    older = read_file_bytes("books/fingerprints") else panic("they were saved")
+    export_night(9, [])
+    damage("books/fingerprints", position, 1 << (bit % 8))
+    expect_harmless_refusal(
+      export_command(10, []),
+      "the file named fingerprints is damaged, so restore it from a backup or move it away",
+    )
+
+    if has_backup {
+      write_file("books/fingerprints", older)
+    } else {
+      remove_file("books/fingerprints")
+    }
+
+    export_night(10, [])
+  })
+}
+
+test "whatever fails as a lost night is exported anew, its new page is the one that fits"
+    with scenarios {
+  with_tool(() => {
+    export_all("books", [[stay], []])
+    lost = journal_page(9)
+    for name in ["journal/2027-01-09", "latest"] { remove_file("books/{name}") }
+    deliver(9)
+
+    command = export_command(9, [charge])
+    _ = simulate(() => run_command(command))
+    expect run_command(command).exit_code == 0
+    own = journal_page(9)
+    put_page(9, lost)
+    expect_harmless_refusal(export_command(10, []), stops_fitting(9))
+    put_page(9, own)
+    export_night(10, [])
+  })
+}
