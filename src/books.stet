@@ -24,6 +24,7 @@ pub type Books {
   lock: io.Lock,
   pub readonly dates: List<Date>,
   pub readonly unfinished: List<Date>,
+  latest: Date?,
   fingerprints: Fingerprints,
 }
   // No night is there twice, or is missing between two others.
@@ -82,12 +83,13 @@ pub fn Books.open(folder: Path) -> Books {
     if next != dates[i] { fail Problem.missing_page(next) }
   }
 
-  for date in dates_gone_out(folder) {
+  latest = read_latest(folder)
+  for date in dates_gone_out(folder, latest) {
     if not dates.has(date) { fail Problem.missing_page(date) }
   }
 
   unfinished = names.filter_map(name => Date.parse(try name.strip_suffix(unfinished_suffix)))
-  Books { folder, lock, dates, unfinished, fingerprints: read_fingerprints(folder) }
+  Books { folder, lock, dates, unfinished, latest, fingerprints: read_fingerprints(folder) }
 }
 
 // Opens the books for an export that wasn't asked to start them. They've started once the journal
@@ -119,14 +121,14 @@ pub fn Books.open_for_first_night(folder: Path, date: Date) -> Books {
 }
 
 // The nights that are known to have gone out, without asking the journal.
-fn dates_gone_out(folder: Path) -> List<Date> {
+fn dates_gone_out(folder: Path, latest: Date?) -> List<Date> {
   undelivered = io.list_names(folder).filter_map(name => Date.parse(name))
-  noted = io.read(latest_path(folder)) catch io.Error { reason: :missing, .. } {
-    return undelivered
-  }
+  if latest is some(date) { undelivered + [date] } else { undelivered }
+}
 
-  latest = Date.parse(noted.trim()) else fail Problem.damaged_latest
-  undelivered + [latest]
+fn read_latest(folder: Path) -> Date? {
+  noted = io.read(latest_path(folder)) catch io.Error { reason: :missing, .. } { return none }
+  Date.parse(noted.trim()) else fail Problem.damaged_latest
 }
 
 fn read_fingerprints(folder: Path) -> Fingerprints {
@@ -173,8 +175,11 @@ pub fn Books.night(self, date: Date) -> Night {
 }
 
 fn Books.is_own_page(self, date: Date, page: [u8]) -> Bool {
-  own = @fingerprints.by_night.get(date) else return true
-  fingerprint(page) == own
+  if @fingerprints.by_night.get(date) is some(own) { return fingerprint(page) == own }
+
+  // It may be an earlier version's, but none of those finished a night before noting its date.
+  latest = @latest else return true
+  date <= latest or not @is_finished(date)
 }
 
 pub spec fn Books.is_next(self, date: Date) -> Bool {
@@ -247,7 +252,8 @@ pub fn Books.export(take self, batch: Batch) {
     io.sync("{@folder}/journal")  // An earlier run may have been killed before it did this.
   }
 
-  latest = if is_new { date } else { @dates[@dates.size - 1] }
+  // Noting a later page's date would make it pass, even if it's from other books.
+  latest = if is_new { date } else { max(date, @latest else @dates[@dates.size - 1]) }
   io.save(latest_path(@folder), "{latest}")
   io.make_folders("{@folder}/{date}")
   for file in batch.files { io.save(@file_path(date, file.hotel), file.contents) }
@@ -283,7 +289,11 @@ spec fn Books.is_kept(self, by_night: Map<Date, u64>, date: Date) -> Bool {
 spec fn Books.notes_latest(self, batch: Batch, path: Path, contents: [u8]) -> Bool {
   path == latest_path(@folder)
     and Date.parse(contents)
-      == if @has(batch.night.date) { @dates.last() } else { batch.night.date }
+      == if @has(batch.night.date) {
+        max(batch.night.date, @latest else @dates[@dates.size - 1])
+      } else {
+        batch.night.date
+      }
 }
 
 spec fn Books.has_saved(self, batch: Batch) -> Bool {

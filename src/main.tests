@@ -1229,3 +1229,31 @@ test "whatever fails as a lost night is exported anew, its new page is the one t
     export_night(10, [])
   })
 }
+
+test "a page for a night that only trial books exported is refused until it's removed"
+    with scenarios {
+  with_tool(() => {
+    export_all("books", [[stay]])
+    export_all("trial", [[stay], [cancel_stay]])
+    if each(false, true) { remove_file("books/fingerprints") }
+    put_page(9, trial_page(9))
+    expect try_export(8, [stay]).exit_code == 0
+    expect_harmless_refusal(export_command(each(9, 10), []), stops_fitting(9))
+    remove_file("books/journal/2027-01-09")
+    export_night(9, [])
+    expect details(9).size == 2
+  })
+}
+
+test "an earlier version's night that was interrupted before its date was noted can be finished"
+    with scenarios {
+  with_tool(() => {
+    export_all("books", [[stay], []])
+    remove_file("books/fingerprints")
+    write_file("books/latest", "2027-01-08")
+    unfinish(9)
+    deliver(9)
+    expect try_export(8, [stay]).exit_code == 0 and try_export(9, []).exit_code == 0
+    export_night(10, [])
+  })
+}
