@@ -5,6 +5,7 @@ import server/scenarios {
   remove_file, run_command, write_file,
 }
 import ./changed_stays
+import ./five_slips
 import ./free_stays
 import ./model { Model, parse_detail }
 import ./samples { january, postings_csv, prices_csv, prices_header, rates_csv, rates_header }
@@ -1255,5 +1256,48 @@ test "an earlier version's night that was interrupted before its date was noted 
     deliver(9)
     expect try_export(8, [stay]).exit_code == 0 and try_export(9, []).exit_code == 0
     export_night(10, [])
+  })
+}
+
+fn command_with(day: Int, posted: Str, rates: Str = "rates", prices: Str = "prices") -> Text {
+  "export {january(day)} --books books --postings {posted}.csv --rates {rates}.csv"
+    + " --prices {prices}.csv{if day == 8 { " --first-night" } else { "" }}"
+}
+
+test "the owner's slips in the inputs are refused, and the corrected night goes out and repeats"
+    with scenarios {
+  with_tool(() => {
+    for (name, text) in five_slips.files() { write_file(name, text) }
+    twice = run_command(command_with(8, "lis") + " --postings fnc.csv")
+    expect twice.exit_code == 2 and twice.stdout == "" and twice.stderr.contains("--postings")
+    expect_harmless_refusal(
+      command_with(8, "postings", "fractions"),
+      "fractions.csv: room_vat: must be 0 or at least 1, as in 6 for 6%, on line 2",
+    )
+
+    expect_harmless_refusal(
+      command_with(8, "postings", "mistyped-rates"),
+      "prices.csv: there's no row for LISI",
+    )
+
+    expect_harmless_refusal(
+      command_with(8, "ditto"),
+      "ditto.csv: a cell has a line break, perhaps from a stray quote, on line 3",
+    )
+
+    expect run_command(command_with(8, "quoted")) == CommandResult { stdout: five_slips.report }
+    expect_harmless_refusal(
+      command_with(9, "quiet", prices: "mistyped-prices"),
+      "rates.csv: there's no row for LISI",
+    )
+
+    expect_harmless_refusal(
+      command_with(9, "quiet", "later-fraction"),
+      "later-fraction.csv: spa_vat: must be 0 or at least 1, as in 6 for 6%, on line 4",
+    )
+
+    if each(false, true) { unfinish(8) }
+    again = run_command(command_with(8, "quoted", "later-fraction", "mistyped-prices"))
+    expect again.exit_code == 0 and again.stdout == five_slips.report
   })
 }

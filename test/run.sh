@@ -54,3 +54,17 @@ mv books/latest books/2027-* delivered
 export_night 2027-01-08 postings.csv --first-night
 export_night 2027-01-09 quiet.csv
 cmp books/2027-01-09/LIS1.rev delivered/2027-01-09/LIS1.rev
+
+# A page from trial books is refused. With no backup of the right one, its night is treated as lost.
+mv books real
+export_night 2027-01-08 postings.csv --first-night
+sed 's/2027-01-08,LIS1,F-1/2027-01-09,LIS1,F-2/' postings.csv > trial.csv
+export_night 2027-01-09 trial.csv
+mv books trial
+mv real books
+cp trial/journal/2027-01-09 books/journal
+if export_night 2027-01-10 quiet.csv 2> error; then exit 1; fi
+grep -q 'the journal stops fitting at 2027-01-09' error
+rm -r books/journal/2027-01-09 books/2027-01-09 books/latest
+export_night 2027-01-09 quiet.csv
+export_night 2027-01-10 quiet.csv
