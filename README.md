@@ -31,16 +31,40 @@ accepted for repeating or finishing that night, but for no other, so keep it out
 Books that have started never need it.
 
 Export every night in turn, even one with no postings. If a run is interrupted, run it again. Back up
-the folder's journal/, which is what cancellations are reversed from. The exit code is 1 if something
-is refused or doesn't reconcile, and 2 for a wrong option or a file that can't be read or written.
-An option that takes a value is wrong if it's given twice, so put all hotels' postings in one file.
+the folder's journal/, which is what cancellations are reversed from, and its file `fingerprints`. The
+exit code is 1 if something is refused or doesn't reconcile, and 2 for a wrong option or a file that
+can't be read or written. An option that takes a value is wrong if it's given twice, so put all hotels'
+postings in one file.
 
-Leave the folder's file `latest` in place, even when you restore the journal. It stops exports if the
-backup is too old. If there's no newer one, move `latest` and the lost nights' folders away, export
+Leave the files `latest` and `fingerprints` in place, even when you restore the journal. They stop
+exports if the backup is too old, or is from other books.
+
+If there's no backup that's new enough, move `latest` and the lost nights' folders away, export
 those nights again from their first inputs, and compare the files with the ones that were delivered.
 If the books' first night is among those lost, move the whole books folder away and export every night
-again, the first with `--first-night`. That option alone never gets past a lost or damaged journal. A
-rates file that you kept from those nights may need its header changed, as below.
+again, the first with `--first-night`. That option alone never gets past a lost or damaged journal.
+Inputs that you kept from an earlier version's nights have to meet today's rules, which are below. So a
+lost night that went out at a rate between 0 and 1 can't be exported anew at that rate.
+
+## A page from other books
+The journal has a *page* for each night, and `fingerprints` has a hash of each. If any page isn't the
+one that these books saved, a new night is refused:
+
+    revenue: the journal stops fitting at 2027-01-09, since these books didn't save that page
+
+That night can't be repeated or reconciled either, though the others can. Put the right page back, or
+remove the wrong one if these books never exported its night. If the right one is gone, move that page
+and all later ones away, and recover those nights as lost ones.
+
+A swap can't be told in these cases:
+- The page has no fingerprint yet. An earlier version's pages get theirs with the next new night, as
+  they are then. So do pages whose `fingerprints` was lost, or restored from before their night. Until
+  then, such a page is only refused if it's finished and later than the date in `latest`.
+- `fingerprints` was copied from the other books too, and all the pages fit it.
+- The page was forged to have the same hash, which has 64 bits and only guards against accidents.
+
+If you're sure that a page that's refused is the right one, as when a wrong one got its fingerprint in
+that first way, move `fingerprints` and `latest` away. The next new night takes all the pages as they are.
 
 ## Changing a stay
 Post a `change` with the new price of the whole stay, and the nights left, counting tonight. On the
@@ -129,7 +153,7 @@ finer rules.
   don't rule out a crash, such as running out of memory.
 - They suppose that the journal holds what earlier runs saved in these books. It has a page for each
   night, which is proved to read back as it was written. Noticing a damaged page, or that the first or
-  latest pages were lost, is only tested. A page from another copy of the books isn't noticed.
+  latest pages were lost, is only tested. A page from other books is noticed within the limits above.
 
 A *piece* is what one sale earns on one night in one category: room, meal or spa. It's *waiting* until
 that night, and then goes out as *records*, which are the lines of a file.
@@ -189,6 +213,10 @@ The files (src/layout.stet and books.stet):
   night with more postings than that reconciles is only tested.
 - No file is saved until it has passed the checks below. A new night's journal page, and its date in
   `latest`, are saved before any of its files, and that page is never saved again.
+- A new night's fingerprint is saved before its page, along with one for every earlier night, and none
+  of those is changed. Repeating or finishing a night saves only `latest` and the night's files.
+- A page that doesn't fit its night's fingerprint is never used. That the right page is accepted, that
+  `fingerprints` is found on disk, and what happens to a page that has no fingerprint, are only tested.
 - A night is marked finished only once all its files are saved, and an export succeeds only after that.
   It removes nothing, and moves no other night's page.
 - `reconcile` changes and removes nothing.

@@ -1,5 +1,8 @@
 # Reviews
 
+The ticket "Five slips that send out wrong money with no warning" has since settled the first review's
+points 2 to 5, and the second's 1, 2 and 4.
+
 ## 2027-01-08, at b56efb5
 No bug was found.
 
