@@ -102,7 +102,8 @@
 - A night's folder may be moved away once it's delivered. A lost or damaged journal stops new exports,
   and so does one that's restored from before the latest night. That's noticed as long as the night's
   folder or the file `latest` is still there.
-- Of several swapped pages, a new night's refusal names the earliest.
+- Of several swapped pages, a new night's refusal names the earliest. A damaged `fingerprints` stops
+  both commands, until it's restored or moved away.
 - A journal that has a night as both finished and unfinished, as a restored backup may, stops both
   commands until one of the two is removed.
 - `reconcile` refuses a night whose folder has a name that ends in `.rev`, in any mix of capitals, and

@@ -215,7 +215,7 @@ The files (src/layout.stet and books.stet):
   `latest`, are saved before any of its files, and that page is never saved again.
 - A new night's fingerprint is saved before its page, along with one for every earlier night, and none
   of those is changed. Repeating or finishing a night saves only `latest` and the night's files.
-- A page that doesn't fit its night's fingerprint is never used. That the right page is accepted, that
+- No export uses a page that doesn't fit its night's fingerprint. That the right page is accepted, that
   `fingerprints` is found on disk, and what happens to a page that has no fingerprint, are only tested.
 - A night is marked finished only once all its files are saved, and an export succeeds only after that.
   It removes nothing, and moves no other night's page.
