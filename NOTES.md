@@ -1,10 +1,5 @@
 # Notes
 
-## Open questions
-- Should a night whose own page was swapped still repeat, finish or reconcile? The ticket "Five slips"
-  refuses only a new night. But the wrong page would write other files than the night's first, against
-  rule 14, so that night is refused too, until its page is put back. The other nights aren't affected.
-
 ## Rules that must always hold
 1. A package's pieces add up to its price, to the cent. After any changes, an uncanceled package's
    records and waiting pieces add up to its latest price.
@@ -29,7 +24,8 @@
     earlier version gave it records of 0.00. The very first version's nights keep their files, and print
     the corrected explanations.
 15. No new night goes out while any page differs from the one that these books saved, within the limits
-    that README.md gives.
+    that README.md gives. A night whose own page was swapped can't be repeated, finished or reconciled
+    until the right page is back.
 
 ## Other rules
 - The layout in legacy/ is the controllers' layout.
