@@ -1,67 +1,21 @@
 // These tests run the real main on a simulated machine.
 import codec
 import server/scenarios {
-  CommandResult, check_all_or_nothing, check_concurrent, main_host, read_file, read_file_bytes,
-  remove_file, run_command, write_file,
+  CommandResult, check_all_or_nothing, check_concurrent, read_file, read_file_bytes, remove_file,
+  run_command, write_file,
 }
-import ./changed_stays
-import ./five_slips
-import ./free_stays
 import ./model { Model, parse_detail }
 import ./samples { january, postings_csv, prices_csv, prices_header, rates_csv, rates_header }
 import ./terms { Euros }
-
-fn with_tool(scene: fn()) {
-  scenarios.run(
-    main,
-    autostart: false,
-    files: [("rates", rates_csv), ("prices", prices_csv)],
-    scene,
-  )
+import ./end_to_end/helpers {
+  cancel_stay, charge, damage, deliver, details, disk_contents, expect_harmless_refusal, export_all,
+  export_command, export_night, first_command, journal_page, make_folders, no_books_in, put_page,
+  reconcile_command, refused, start_books, start_quiet_books, stay, stops_fitting, strays_on,
+  try_export, try_start, unfinish, with_tool,
 }
-
-// Saves the postings as `name`, and returns the command that exports them.
-fn export_command(day: Int, posting_rows: [Str], name: Str = "postings") -> Text {
-  write_file(name, postings_csv(day, posting_rows))
-  "export {january(day)} --books books --postings {name} --rates rates --prices prices"
-}
-
-// The tests' books start on January 8.
-fn first_command(posting_rows: [Str]) -> Text { export_command(8, posting_rows) + " --first-night" }
-
-fn try_start(posting_rows: [Str]) -> CommandResult { run_command(first_command(posting_rows)) }
-
-fn start_books(posting_rows: [Str]) {
-  result = try_start(posting_rows)
-  expect result.exit_code == 0 and result.stderr == ""
-}
-
-fn start_quiet_books(last_day: Int) {
-  start_books([])
-  for day in 9..=last_day { export_night(day, []) }
-}
-
-fn try_export(day: Int, posting_rows: [Str]) -> CommandResult {
-  run_command(export_command(day, posting_rows))
-}
-
-fn export_night(day: Int, posting_rows: [Str]) {
-  result = try_export(day, posting_rows)
-  expect result.exit_code == 0 and result.stderr == ""
-}
-
-fn details(day: Int) -> List<Text> {
-  file = read_file("books/{january(day)}/LIS1.rev") else panic("there's no such file")
-  file.lines().filter(line => line.starts_with("D")).map(line => Text(line))
-}
-
-fn refused(message: Str) -> CommandResult {
-  CommandResult { exit_code: 1, stderr: "revenue: {message}\n" }
-}
-
-const charge = "LIS1,F-1,meal,22.61,,,,"
-const stay = "LIS1,P-1,package,300,3,1,0,2"
-const cancel_stay = "LIS1,P-1,cancel,,,,,"
+import ./changed_stays
+import ./free_stays
+import ./five_slips
 
 test "an export writes a file for each hotel, and prints the reconciliation" with scenarios {
   with_tool(() => {
@@ -168,17 +122,6 @@ test "a night isn't used up by a table that has no rates for it" with scenarios 
   })
 }
 
-// Every file and folder on the machine.
-fn disk_contents() -> (Map<Text, List<u8>>, Map<Text, Bool>) {
-  main_host().edit_disk(disk => (disk.files, disk.folders))
-}
-
-fn expect_harmless_refusal(command: Str, message: Str) {
-  contents = disk_contents()
-  expect run_command(command) == refused(message)
-  expect disk_contents() == contents
-}
-
 test "rates and prices that are mixed up change nothing, and can be corrected" with scenarios {
   with_tool(() => {
     is_first_night = each(true, false)
@@ -197,10 +140,6 @@ test "rates and prices that are mixed up change nothing, and can be corrected" w
   })
 }
 
-fn no_books_in(folder: Str) -> Text {
-  "there are no books in {folder}, so check --books, or start new ones with --first-night"
-}
-
 test "a mistyped folder is refused, and the corrected run has the stays in progress"
     with scenarios {
   with_tool(() => {
@@ -211,10 +150,6 @@ test "a mistyped folder is refused, and the corrected run has the stays in progr
     export_night(9, [])
     expect details(9).size == 2
   })
-}
-
-fn make_folders(path: Str) {
-  main_host().run_function(() => io.make_folders(system.any_path(path)))
 }
 
 test "a folder with no night in its journal only becomes books on request" with scenarios {
@@ -312,8 +247,6 @@ test "a wrong option or a missing file exits with 2" with scenarios {
   })
 }
 
-fn reconcile_command(day: Int) -> Text { "reconcile {january(day)} --books books" }
-
 test "reconcile prints the export's report again, until a file is changed" with scenarios {
   with_tool(() => {
     exported = try_start([charge, stay])
@@ -326,10 +259,6 @@ test "reconcile prints the export's report again, until a file is changed" with 
     expect run_command(reconcile_command(8))
       == refused("LIS1: the old reader rejects line 5: the trailer doesn't match the details")
   })
-}
-
-fn strays_on(day: Int, names: Str) -> Text {
-  "the folder for {january(day)} has revenue files that weren't exported: {names}"
 }
 
 test "a stray revenue file stops reconcile until it's moved, and export leaves it alone"
@@ -420,12 +349,6 @@ test "a file with any byte changed doesn't reconcile" (position: u16, flip: u8) 
   })
 }
 
-fn damage(path: Str, position: u16, flip: u8) {
-  var contents = read_file_bytes(path) else panic("there's no such file")
-  contents[Int(position) % contents.size] ^= flip
-  write_file(path, contents)
-}
-
 test "a damaged journal is never used to reverse a sale" (position: u16, bit: u8) with scenarios {
   with_tool(() => {
     start_books([stay])
@@ -442,13 +365,6 @@ test "a night that's lost from the journal is noticed" with scenarios {
     remove_file("books/journal/{lost}")
     expect try_export(11, []) == refused("the journal has lost {lost}, so restore it from a backup")
   })
-}
-
-// Takes a night's folder away, as is allowed once its files are delivered.
-fn deliver(day: Int) {
-  folder = "books/{january(day)}"
-  for hotel in ["FNC1", "LIS1"] { remove_file("{folder}/{hotel}.rev") }
-  main_host().edit_disk(disk => { _ = disk.folders.swap_remove(folder) })
 }
 
 test "a delivered night isn't exported anew after an older journal is restored" with scenarios {
@@ -524,10 +440,6 @@ test "another night's page is never taken for this one's" with scenarios {
   })
 }
 
-fn journal_page(day: Int) -> List<u8> {
-  read_file_bytes("books/journal/{january(day)}") else panic("it was exported")
-}
-
 test "a night whose files weren't all written holds up the next, and keeps its first rates"
     with scenarios {
   with_tool(() => {
@@ -542,12 +454,6 @@ test "a night whose files weren't all written holds up the next, and keeps its f
     expect details(8) == first_details
     export_night(9, [])
   })
-}
-
-// Leaves a night's page as it is before all of its files are written.
-fn unfinish(day: Int) {
-  write_file("books/journal/{january(day)}.unfinished", journal_page(day))
-  remove_file("books/journal/{january(day)}")
 }
 
 test "an unfinished night can be finished when an earlier one is unfinished too" with scenarios {
@@ -1074,22 +980,8 @@ test "ditto marks swallow no posting, whether the night is new or repeated" with
   })
 }
 
-// Exports a night for each list of rows, starting on January 8.
-fn export_all(folder: Str, nightly_rows: [List<Str>]) {
-  for i, posted in nightly_rows {
-    command = if i == 0 { first_command(posted) } else { export_command(8 + i, posted) }
-    expect run_command(command.replace("--books books", "--books {folder}")).exit_code == 0
-  }
-}
-
-fn put_page(day: Int, page: [u8]) { write_file("books/journal/{january(day)}", page) }
-
 fn trial_page(day: Int) -> List<u8> {
   read_file_bytes("trial/journal/{january(day)}") else panic("it was exported")
-}
-
-fn stops_fitting(day: Int) -> Text {
-  "the journal stops fitting at {january(day)}, since these books didn't save that page"
 }
 
 test "a page from trial books revives no canceled stay, even if it's the latest" with scenarios {
