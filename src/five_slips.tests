@@ -1,5 +1,5 @@
 // The owner's example of slips that have to be refused, with the report of the corrected night.
-import ./samples { postings_csv, prices_header, rates_header }
+import ./samples { postings_csv, postings_with_notes, prices_header, rates_header }
 
 const posted: List<Text> = [
   "LIS1,F-1,room,120.00,,,,", "LIS1,F-2,room,120.00,,,,", "LIS1,F-3,room,120.00,,,,",
@@ -15,8 +15,11 @@ pub fn files() -> List<(Text, Text)> {
     ("lis.csv", postings_csv(8, rows[..4])),
     ("fnc.csv", postings_csv(8, rows[4..])),
     ("postings.csv", postings_csv(8, rows)),
-    ("ditto.csv", with_notes(["tour group", `"`, `"`, "", "", ""])),
-    ("quoted.csv", with_notes([`"tour group, late"`, `""""`, `""""`, "", "", ""])),
+    ("ditto.csv", postings_with_notes(8, rows, ["tour group", `"`, `"`, "", "", ""])),
+    (
+      "quoted.csv",
+      postings_with_notes(8, rows, [`"tour group, late"`, `""""`, `""""`, "", "", ""]),
+    ),
     ("quiet.csv", postings_csv(9, [])),
     ("rates.csv", rates),
     ("prices.csv", prices),
@@ -25,12 +28,6 @@ pub fn files() -> List<(Text, Text)> {
     ("mistyped-rates.csv", rates + "LISI,2027-01-09,7.00,13.00,23.00\n"),
     ("mistyped-prices.csv", prices + "LISI,2027-01-09,140.00,30.00,65.00\n"),
   ]
-}
-
-fn with_notes(notes: [Str]) -> Text {
-  var text = postings_csv(8, []).replace("\n", ",note\n")
-  for i, row in posted { text.add("2027-01-08,{row},{notes[i]}\n") }
-  text
 }
 
 pub const report = """

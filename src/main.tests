@@ -5,15 +5,18 @@ import server/scenarios {
   run_command, write_file,
 }
 import ./model { Model, parse_detail }
-import ./samples { january, postings_csv, prices_csv, prices_header, rates_csv, rates_header }
+import ./samples {
+  january, postings_csv, postings_header, postings_with_notes, prices_csv, prices_header, rates_csv,
+  rates_header,
+}
 import ./terms { Euros }
 import ./end_to_end/helpers {
-  cancel_stay, charge, damage, deliver, details, disk_contents, expect_harmless_refusal, export_all,
-  export_command, export_night, first_command, journal_page, make_folders, no_books_in, put_page,
-  reconcile_command, refused, start_books, start_quiet_books, stay, stops_fitting, strays_on,
-  try_export, try_start, unfinish, with_tool,
+  Given, cancel_stay, charge, damage, deliver, details, disk_contents, expect_harmless_refusal,
+  export_all, export_command, export_night, first_command, journal_page, make_folders, no_books_in,
+  put_page, reconcile_command, refused, start_books, start_quiet_books, stay, stops_fitting,
+  strays_on, try_export, try_start, unfinish, with_tool,
 }
-import ./changed_stays
+import ./changed_stays { Case }
 import ./free_stays
 import ./five_slips
 
@@ -90,7 +93,7 @@ test "whatever has become of the rates and prices, a night is exported again as 
       if now is some(contents) { write_file(name, contents) } else { remove_file(name) }
     }
 
-    again = run_command(export_command(8, [charge, stay]) + each("", " --first-night"))
+    again = run_command(export_command(8, [charge, stay], Given { first_night: each(false, true) }))
     expect again.exit_code == 0 and again.stdout == first.stdout and details(8) == first_details
   })
 }
@@ -127,16 +130,18 @@ test "rates and prices that are mixed up change nothing, and can be corrected" w
     is_first_night = each(true, false)
     if not is_first_night { start_books([stay]) }
     write_file("old", rates_csv.replace("_vat", ""))
-    (slip, message) = each(
-      ("--rates prices --prices rates", "prices: there's no column named room_vat"),
-      ("--rates prices --prices prices", "prices: there's no column named room_vat"),
-      ("--rates rates --prices rates", "rates: there's no column named room"),
-      ("--rates old --prices prices", "old: there's no column named room_vat"),
+    (rates, prices, message) = each(
+      ("prices", "rates", "prices: there's no column named room_vat"),
+      ("prices", "prices", "prices: there's no column named room_vat"),
+      ("rates", "rates", "rates: there's no column named room"),
+      ("old", "prices", "old: there's no column named room_vat"),
     )
 
-    command = if is_first_night { first_command([charge]) } else { export_command(9, [charge]) }
-    expect_harmless_refusal(command.replace("--rates rates --prices prices", slip), message)
-    expect run_command(command).exit_code == 0
+    day = if is_first_night { 8 } else { 9 }
+    right = Given { first_night: is_first_night }
+    mixed_up = Given { ..right, rates, prices }
+    expect_harmless_refusal(export_command(day, [charge], mixed_up), message)
+    expect run_command(export_command(day, [charge], right)).exit_code == 0
   })
 }
 
@@ -145,7 +150,7 @@ test "a mistyped folder is refused, and the corrected run has the stays in progr
   with_tool(() => {
     start_books([stay])
     folder = each("bookz", "far/away/books", "books/2027-01-08")
-    mistyped = export_command(9, []).replace("--books books", "--books {folder}")
+    mistyped = export_command(9, [], Given { books: folder })
     expect_harmless_refusal(mistyped, no_books_in(folder))
     export_night(9, [])
     expect details(9).size == 2
@@ -170,7 +175,7 @@ test "started books take --first-night only for their first night, and never nee
     if each(false, true) { deliver(8) }
     for day in [7, 9, 10, 11] {
       expect_harmless_refusal(
-        export_command(day, []) + " --first-night",
+        export_command(day, [], Given { first_night: true }),
         "--first-night is only for these books' first night, 2027-01-08",
       )
     }
@@ -193,11 +198,12 @@ test "an unfinished first night has started the books, and is finished with or w
     deliver(8)
     remove_file("books/latest")
     expect_harmless_refusal(
-      export_command(9, []) + " --first-night",
+      export_command(9, [], Given { first_night: true }),
       "--first-night is only for these books' first night, 2027-01-08",
     )
 
-    expect run_command(export_command(8, [stay]) + each("", " --first-night")).exit_code == 0
+    again = export_command(8, [stay], Given { first_night: each(false, true) })
+    expect run_command(again).exit_code == 0
     expect run_command(reconcile_command(8)) == first
   })
 }
@@ -216,7 +222,7 @@ test "--first-night doesn't get past a lost journal, or any lost part of one" wi
     named = if read_file("books/latest") is none { first_lost } else { last_lost }
     for day in 7..=10 {
       expect_harmless_refusal(
-        export_command(day, []) + " --first-night",
+        export_command(day, [], Given { first_night: true }),
         "the journal has lost {january(named)}, so restore it from a backup",
       )
     }
@@ -230,7 +236,7 @@ test "--first-night doesn't get past any damaged page" with scenarios {
     damage("books/journal/{damaged}", 5, 1)
     for day in 7..=10 {
       expect_harmless_refusal(
-        export_command(day, []) + " --first-night",
+        export_command(day, [], Given { first_night: true }),
         "the journal for {damaged} is damaged, so restore it from a backup",
       )
     }
@@ -509,7 +515,7 @@ test "whatever fails, the first night is exported whole or can be run again" wit
 test "whatever fails as new books are made, the same command finishes them" with scenarios {
   with_tool(() => {
     command = first_command([charge, stay])
-    undisturbed = run_command(command.replace("--books books", "--books elsewhere"))
+    undisturbed = run_command(Given { first_night: true, books: "elsewhere" }.command(january(8)))
     _ = simulate(() => run_command(command))
     again = run_command(command)
     expect again.exit_code == 0 and again.stdout == undisturbed.stdout
@@ -528,8 +534,8 @@ test "two commands at once act as if one ran after the other" (rival: Rival, goe
     ours = export_command(9, [cancel_stay])
     theirs = match rival {
       :same_night => ours
-      :same_night_other_postings => export_command(9, [charge], "other")
-      :next_night => export_command(10, [cancel_stay], "other")
+      :same_night_other_postings => export_command(9, [charge], Given { postings: "other" })
+      :next_night => export_command(10, [cancel_stay], Given { postings: "other" })
       :reconcile => reconcile_command(9)
     }
 
@@ -541,7 +547,8 @@ test "two commands at once start the books only once" with scenarios {
   set_time_limit(120s)
   with_tool(() => {
     ours = first_command([stay])
-    theirs = export_command(each(8, 9), [stay], "other") + each("", " --first-night")
+    given = Given { first_night: each(false, true), postings: "other" }
+    theirs = export_command(each(8, 9), [stay], given)
     if each(false, true) { check_concurrent(theirs, ours) } else { check_concurrent(ours, theirs) }
   })
 }
@@ -672,28 +679,27 @@ test "a stay goes out in full, though each of the owner's three slips is made" w
   with_tool(() => {
     write_file("rates", rates_header + "LIS1,2027-01-01,6,13,23\n")
     write_file("prices", prices_header + "LIS1,2027-01-01,95,30,65\n")
-    first = first_command(["LIS1,P-1,package,250.00,2,1,2,0"])
-    second = export_command(9, [], "quiet")
-    expect run_command(first) == CommandResult { stdout: first_report }
+    sale = "LIS1,P-1,package,250.00,2,1,2,0"
+    expect try_start([sale]) == CommandResult { stdout: first_report }
 
-    expect_harmless_refusal(second.replace("--books books", "--books bookz"), no_books_in("bookz"))
+    expect_harmless_refusal(export_command(9, [], Given { books: "bookz" }), no_books_in("bookz"))
     expect_harmless_refusal(
-      second + " --first-night",
+      export_command(9, [], Given { first_night: true }),
       "--first-night is only for these books' first night, 2027-01-08",
     )
 
     expect_harmless_refusal(
-      second.replace("--rates rates --prices prices", "--rates prices --prices rates"),
+      export_command(9, [], Given { rates: "prices", prices: "rates" }),
       "prices: there's no column named room_vat",
     )
 
     expect_harmless_refusal(
-      second.replace("--prices prices", "--prices rates"),
+      export_command(9, [], Given { prices: "rates" }),
       "rates: there's no column named room",
     )
 
-    expect run_command(second) == CommandResult { stdout: second_report }
-    again = run_command(first)
+    expect try_export(9, []) == CommandResult { stdout: second_report }
+    again = try_start([sale])
     expect again.exit_code == 0 and again.stdout == first_report
 
     write_file("books/2027-01-09/LIS1-copy.REV", "a stray copy\n")
@@ -701,31 +707,31 @@ test "a stay goes out in full, though each of the owner's three slips is made" w
   })
 }
 
-fn command_for(case: changed_stays.Case) -> Text {
-  rows = case.rows.map(row => "{case.night},{row}\n")
-  write_file("postings", postings_csv(8, []) + rows.join(""))
-  "export {case.night} --books books --postings postings --rates rates --prices prices"
-    + if case.night == "2027-01-30" { " --first-night" } else { "" }
+// Saves the case's postings, and returns the command that exports them.
+fn Case.command(self) -> Text {
+  write_file("postings", postings_header + @rows.map(row => "{@night},{row}\n").join(""))
+  night = Date.parse(@night) else panic("it's a date")
+  Given { first_night: @night == "2027-01-30" }.command(night)
 }
 
 // Exports each case in turn, and then repeats and reconciles them all.
-fn expect_outcomes(cases: [changed_stays.Case]) {
+fn expect_outcomes(cases: [Case]) {
   for case in cases {
     match case.outcome {
-      :report(report) => expect run_command(command_for(case)) == CommandResult { stdout: report }
-      :refusal(message) => expect_harmless_refusal(command_for(case), message)
+      :report(report) => expect run_command(case.command()) == CommandResult { stdout: report }
+      :refusal(message) => expect_harmless_refusal(case.command(), message)
     }
   }
 
   first_files = files_in_books()
   for case in cases {
     :report(report) = case.outcome else {
-      expect run_command(command_for(case))
+      expect run_command(case.command())
         == refused("{case.night} was already exported, with other postings")
       continue
     }
 
-    expect run_command(command_for(case)).stdout == report and files_in_books() == first_files
+    expect run_command(case.command()).stdout == report and files_in_books() == first_files
     expect run_command("reconcile {case.night} --books books") == CommandResult { stdout: report }
   }
 }
@@ -955,26 +961,18 @@ test "a hotel that sells no packages needs only a row of empty prices, of any da
   })
 }
 
-fn rooms_with_notes(notes: [Str]) -> Text {
-  var text = postings_csv(8, []).replace("\n", ",note\n")
-  for i, note in notes {
-    text.add("2027-01-08,LIS1,F-{i + 1},room,120.00,,,,,{note}\n")
-  }
-
-  text
-}
-
 test "ditto marks swallow no posting, whether the night is new or repeated" with scenarios {
   with_tool(() => {
-    command = first_command([])
+    command = Given { first_night: true }.command(january(8))
+    rooms = ["LIS1,F-1,room,120.00,,,,", "LIS1,F-2,room,120.00,,,,", "LIS1,F-3,room,120.00,,,,"]
     for _ in 0..2 {
-      write_file("postings", rooms_with_notes(["tour group", `"`, `"`]))
+      write_file("postings", postings_with_notes(8, rooms, ["tour group", `"`, `"`]))
       expect_harmless_refusal(
         command,
         "postings: a cell has a line break, perhaps from a stray quote, on line 3",
       )
 
-      write_file("postings", rooms_with_notes([`"tour group, late"`, `""""`, `""""`]))
+      write_file("postings", postings_with_notes(8, rooms, [`"tour group, late"`, `""""`, `""""`]))
       expect run_command(command).exit_code == 0 and details(8).size == 3
     }
   })
@@ -1032,7 +1030,7 @@ test "whichever pages are swapped, a night goes out as it would have, or not at 
 
     // The other nights still repeat, and that doesn't make a wrong page pass.
     for day in 8..=10 {
-      command = if day == 8 { first_command(real[0]) } else { export_command(day, real[day - 8]) }
+      command = export_command(day, real[day - 8], Given { first_night: day == 8 })
       if wrong.has(day) {
         expect_harmless_refusal(command, stops_fitting(day))
         expect_harmless_refusal(reconcile_command(day), stops_fitting(day))
@@ -1058,7 +1056,7 @@ test "a page from books that began on another night is named, and no night is ca
     with scenarios {
   with_tool(() => {
     start_quiet_books(last_day: 9)
-    trial = export_command(9, []).replace("--books books", "--books trial --first-night")
+    trial = export_command(9, [], Given { first_night: true, books: "trial" })
     expect run_command(trial).exit_code == 0
     put_page(9, trial_page(9))
     expect_harmless_refusal(export_command(10, []), stops_fitting(9))
@@ -1151,45 +1149,46 @@ test "an earlier version's night that was interrupted before its date was noted 
   })
 }
 
-fn command_with(day: Int, posted: Str, rates: Str = "rates", prices: Str = "prices") -> Text {
-  "export {january(day)} --books books --postings {posted}.csv --rates {rates}.csv"
-    + " --prices {prices}.csv{if day == 8 { " --first-night" } else { "" }}"
-}
-
 test "the owner's slips in the inputs are refused, and the corrected night goes out and repeats"
     with scenarios {
   with_tool(() => {
     for (name, text) in five_slips.files() { write_file(name, text) }
-    twice = run_command(command_with(8, "lis") + " --postings fnc.csv")
+    usual = Given { postings: "quiet.csv", rates: "rates.csv", prices: "prices.csv" }
+    first = Given { ..usual, first_night: true, postings: "postings.csv" }
+    corrected = Given { ..first, postings: "quoted.csv" }
+
+    lisbon = Given { ..first, postings: "lis.csv" }
+    twice = run_command(lisbon.command(january(8)) + " --postings fnc.csv")
     expect twice.exit_code == 2 and twice.stdout == "" and twice.stderr.contains("--postings")
     expect_harmless_refusal(
-      command_with(8, "postings", "fractions"),
+      Given { ..first, rates: "fractions.csv" }.command(january(8)),
       "fractions.csv: room_vat: must be 0 or at least 1, as in 6 for 6%, on line 2",
     )
 
     expect_harmless_refusal(
-      command_with(8, "postings", "mistyped-rates"),
+      Given { ..first, rates: "mistyped-rates.csv" }.command(january(8)),
       "prices.csv: there's no row for LISI",
     )
 
     expect_harmless_refusal(
-      command_with(8, "ditto"),
+      Given { ..first, postings: "ditto.csv" }.command(january(8)),
       "ditto.csv: a cell has a line break, perhaps from a stray quote, on line 3",
     )
 
-    expect run_command(command_with(8, "quoted")) == CommandResult { stdout: five_slips.report }
+    expect run_command(corrected.command(january(8))) == CommandResult { stdout: five_slips.report }
     expect_harmless_refusal(
-      command_with(9, "quiet", prices: "mistyped-prices"),
+      Given { ..usual, prices: "mistyped-prices.csv" }.command(january(9)),
       "rates.csv: there's no row for LISI",
     )
 
     expect_harmless_refusal(
-      command_with(9, "quiet", "later-fraction"),
+      Given { ..usual, rates: "later-fraction.csv" }.command(january(9)),
       "later-fraction.csv: spa_vat: must be 0 or at least 1, as in 6 for 6%, on line 4",
     )
 
     if each(false, true) { unfinish(8) }
-    again = run_command(command_with(8, "quoted", "later-fraction", "mistyped-prices"))
+    both_wrong = Given { ..corrected, rates: "later-fraction.csv", prices: "mistyped-prices.csv" }
+    again = run_command(both_wrong.command(january(8)))
     expect again.exit_code == 0 and again.stdout == five_slips.report
   })
 }

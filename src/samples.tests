@@ -10,6 +10,7 @@ pub const mainland = Rates { room: 6, meal: 13, spa: 23 }
 
 pub fn january(day: Int) -> Date { Date.of(2027, 1, day) else panic("January has no such day") }
 
+pub const postings_header = "night,hotel,reference,kind,amount,nights,rooms,meals,spa_visits\n"
 pub const rates_header = "hotel,since,room_vat,meal_vat,spa_vat\n"
 pub const prices_header = "hotel,since,room,meal,spa\n"
 
@@ -27,8 +28,14 @@ pub const prices_csv = prices_header + """
 
 // Each row has the cells that follow the night.
 pub fn postings_csv(day: Int, rows: [Str]) -> Text {
-  "night,hotel,reference,kind,amount,nights,rooms,meals,spa_visits\n"
-    + rows.map(row => "{january(day)},{row}\n").join("")
+  postings_header + rows.map(row => "{january(day)},{row}\n").join("")
+}
+
+// The same, with a further column that has a note for each row.
+pub fn postings_with_notes(day: Int, rows: [Str], notes: [Str]) -> Text {
+  var text = postings_header.replace("\n", ",note\n")
+  for i, row in rows { text.add("{january(day)},{row},{notes[i]}\n") }
+  text
 }
 
 // Closes a night for each list of rows, starting on January 8.

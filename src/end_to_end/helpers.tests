@@ -2,6 +2,7 @@
 // commands, word its refusals, and read or tamper with its books.
 import io
 import system
+import time { Date }
 import server/scenarios {
   CommandResult, main_host, read_file, read_file_bytes, remove_file, run_command, write_file,
 }
@@ -21,15 +22,29 @@ pub fn with_tool(scene: fn()) {
   )
 }
 
-// Saves the postings as `name`, and returns the command that exports them.
-pub fn export_command(day: Int, posting_rows: [Str], name: Str = "postings") -> Text {
-  write_file(name, postings_csv(day, posting_rows))
-  "export {january(day)} --books books --postings {name} --rates rates --prices prices"
+// An export's options. A test names only those that it changes.
+pub data Given {
+  first_night: Bool = false,
+  books: Text = "books",
+  postings: Text = "postings",
+  rates: Text = "rates",
+  prices: Text = "prices",
+}
+
+pub fn Given.command(self, night: Date) -> Text {
+  "export {night} --books {@books} --postings {@postings} --rates {@rates} --prices {@prices}"
+    + if @first_night { " --first-night" } else { "" }
+}
+
+// Saves the postings, and returns the command that exports them.
+pub fn export_command(day: Int, posting_rows: [Str], given: Given = Given {}) -> Text {
+  write_file(given.postings, postings_csv(day, posting_rows))
+  given.command(january(day))
 }
 
 // The tests' books start on January 8.
 pub fn first_command(posting_rows: [Str]) -> Text {
-  export_command(8, posting_rows) + " --first-night"
+  export_command(8, posting_rows, Given { first_night: true })
 }
 
 pub fn reconcile_command(day: Int) -> Text { "reconcile {january(day)} --books books" }
@@ -58,8 +73,8 @@ pub fn start_quiet_books(last_day: Int) {
 // Exports a night for each list of rows, starting on January 8.
 pub fn export_all(folder: Str, nightly_rows: [List<Str>]) {
   for i, posted in nightly_rows {
-    command = if i == 0 { first_command(posted) } else { export_command(8 + i, posted) }
-    expect run_command(command.replace("--books books", "--books {folder}")).exit_code == 0
+    command = export_command(8 + i, posted, Given { first_night: i == 0, books: folder })
+    expect run_command(command).exit_code == 0
   }
 }
 
