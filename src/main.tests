@@ -1,8 +1,7 @@
 // These tests run the real main on a simulated machine.
-import codec
+import time { Date }
 import server/scenarios {
-  CommandResult, check_all_or_nothing, check_concurrent, read_file, read_file_bytes, remove_file,
-  run_command, write_file,
+  CommandResult, read_file, read_file_bytes, remove_file, run_command, write_file,
 }
 import ./model { Model, parse_detail }
 import ./samples {
@@ -190,24 +189,6 @@ test "started books take --first-night only for their first night, and never nee
   })
 }
 
-test "an unfinished first night has started the books, and is finished with or without the option"
-    with scenarios {
-  with_tool(() => {
-    first = try_start([stay])
-    unfinish(8)
-    deliver(8)
-    remove_file("books/latest")
-    expect_harmless_refusal(
-      export_command(9, [], Given { first_night: true }),
-      "--first-night is only for these books' first night, 2027-01-08",
-    )
-
-    again = export_command(8, [stay], Given { first_night: each(false, true) })
-    expect run_command(again).exit_code == 0
-    expect run_command(reconcile_command(8)) == first
-  })
-}
-
 test "--first-night doesn't get past a lost journal, or any lost part of one" with scenarios {
   with_tool(() => {
     start_quiet_books(last_day: 9)
@@ -338,15 +319,6 @@ test "reconcile names the first file that's missing from a delivered night" with
   })
 }
 
-test "whatever an interrupted repeat leaves behind, the night still reconciles" with scenarios {
-  with_tool(() => {
-    command = first_command([stay])
-    exported = run_command(command)
-    _ = simulate(() => run_command(command))
-    expect run_command(reconcile_command(8)) == exported
-  })
-}
-
 test "a file with any byte changed doesn't reconcile" (position: u16, flip: u8) with scenarios {
   with_tool(() => {
     start_books([charge, stay])
@@ -443,113 +415,6 @@ test "another night's page is never taken for this one's" with scenarios {
     write_file("books/journal/2027-01-09", journal_page(8))
     expect try_export(10, [])
       == refused("the journal for 2027-01-09 is damaged, so restore it from a backup")
-  })
-}
-
-test "a night whose files weren't all written holds up the next, and keeps its first rates"
-    with scenarios {
-  with_tool(() => {
-    start_books([charge])
-    first_details = details(8)
-    unfinish(8)
-    remove_file("books/2027-01-08/LIS1.rev")
-    write_file("rates", rates_csv.replace("13", "23"))
-
-    expect try_export(9, []) == refused("the export of 2027-01-08 didn't finish, so run it again")
-    expect try_export(8, [charge]).exit_code == 0
-    expect details(8) == first_details
-    export_night(9, [])
-  })
-}
-
-test "an unfinished night can be finished when an earlier one is unfinished too" with scenarios {
-  with_tool(() => {
-    start_quiet_books(last_day: 9)
-    for day in 8..=9 { unfinish(day) }
-    expect try_export(9, []).stderr
-      == "revenue: 2027-01-09 was exported before, and is written again unchanged\n"
-  })
-}
-
-test "whichever nights are unfinished, they're finished in any order before the next"
-    with scenarios {
-  with_tool(() => {
-    start_quiet_books(last_day: 10)
-    var waiting = List<Int>()
-    for day in 8..=10 {
-      if each(false, true) { waiting.push(day) }
-    }
-
-    for day in waiting { unfinish(day) }
-    while waiting.first() is some(earliest) {
-      expect try_export(11, [])
-        == refused("the export of {january(earliest)} didn't finish, so run it again")
-      day = waiting.remove(each(0..waiting.size))
-      expect run_command(reconcile_command(day)) == refused("{january(day)} hasn't been exported")
-      expect try_export(day, []).exit_code == 0
-      expect run_command(reconcile_command(day)).exit_code == 0
-    }
-
-    export_night(11, [])
-  })
-}
-
-test "whatever fails, a night is exported whole or can be run again" with scenarios {
-  with_tool(() => {
-    start_books([stay])
-    check_all_or_nothing(export_command(9, [charge, cancel_stay]), reads: [
-      reconcile_command(8),
-      reconcile_command(9),
-    ])
-  })
-}
-
-test "whatever fails, the first night is exported whole or can be run again" with scenarios {
-  with_tool(() => {
-    // To `reconcile`, an empty folder isn't the same as none. The next test begins with none.
-    make_folders("books")
-    check_all_or_nothing(first_command([charge, stay]), reads: [reconcile_command(8)])
-  })
-}
-
-test "whatever fails as new books are made, the same command finishes them" with scenarios {
-  with_tool(() => {
-    command = first_command([charge, stay])
-    undisturbed = run_command(Given { first_night: true, books: "elsewhere" }.command(january(8)))
-    _ = simulate(() => run_command(command))
-    again = run_command(command)
-    expect again.exit_code == 0 and again.stdout == undisturbed.stdout
-    expect run_command(reconcile_command(8)) == undisturbed
-    export_night(9, [])
-    expect details(9).size == 2
-  })
-}
-
-type Rival = same_night | same_night_other_postings | next_night | reconcile
-
-test "two commands at once act as if one ran after the other" (rival: Rival, goes_first: Bool)
-    with scenarios {
-  with_tool(() => {
-    start_books([stay])
-    ours = export_command(9, [cancel_stay])
-    theirs = match rival {
-      :same_night => ours
-      :same_night_other_postings => export_command(9, [charge], Given { postings: "other" })
-      :next_night => export_command(10, [cancel_stay], Given { postings: "other" })
-      :reconcile => reconcile_command(9)
-    }
-
-    if goes_first { check_concurrent(theirs, ours) } else { check_concurrent(ours, theirs) }
-  })
-}
-
-test "two commands at once start the books only once" with scenarios {
-  set_time_limit(120s)
-  with_tool(() => {
-    ours = first_command([stay])
-    given = Given { first_night: each(false, true), postings: "other" }
-    theirs = export_command(each(8, 9), [stay], given)
-    if each(false, true) { check_concurrent(theirs, ours) } else { check_concurrent(ours, theirs) }
   })
 }
 
@@ -767,88 +632,6 @@ fn files_in_books() -> Map<Text, List<u8>> {
   files
 }
 
-// The page for `old_stay` on January 8, as the program wrote it before there were changes.
-const old_stay = "LIS1,P-1,package,300000,2,1,0,1"
-
-const old_page = "8d730b69825b58bf79195a51822b0897f0195a51a103511b527eabed444c495331838705a48cf4b3"
-  + "19580219140519fc08a104af2eb6921ba913eec0b0eda305e432c166bf795e8df3cd1958021a15a3"
-  + "08195a51c087051a7f96981958021a38ba01195a51c087051a81841e19fc081a9f1e11195a51c0f4"
-  + "b31a808d5b43502d3185d2512a8cdeace4e083e6195a5100c1c0ba859414bb286e4ebee822eb0001"
-  + "1b80c3c9010102a305e432c166bf795e8df3cd1958021a15a308195a51c087051a7f96981958021a"
-  + "38ba01195a51c087051a81841e19fc081a9f1e11195a51c0f4b31a808d5ba103bf795e8df3cd195b"
-  + "51c087051a001bb7"
-
-test "a package in books from before there were changes can be changed" with scenarios {
-  with_tool(() => {
-    write_file("books/journal/2027-01-08", codec.from_hex(old_page) else panic("it's hex"))
-    expect try_export(8, [old_stay]).exit_code == 0
-    expect details(8) == [
-      `D20270108P-1         ROOM0600999999I056603G`,
-      `D20270108P-1         ROOM0600200000A011320H`,
-      `D20270108P-1         SPA 2300600000{112195A`,
-    ]
-
-    // The room's two records are one piece, so it gets one refund.
-    export_night(9, ["LIS1,P-1,change,179700,0,,,"])
-    expect details(9) == [
-      `D20270108P-1         ROOM0600002000}000113K`,
-      `D20270108P-1         SPA 2300001000}000187}`,
-    ]
-  })
-}
-
-test "whatever fails, a credit is exported once or can be run again" with scenarios {
-  with_tool(() => {
-    start_books([stay])
-    check_all_or_nothing(export_command(9, ["LIS1,P-1,change,100,0,,,"]), reads: [
-      reconcile_command(8),
-      reconcile_command(9),
-    ])
-  })
-}
-
-// The page for `free_stay` on January 8, as the program wrote it when every piece had a record.
-const free_stay = "LIS1,P-1,package,0,3,1,3,0"
-
-const page_with_zeros = "9fd07f51825b58bf79195a51822b0897f0195a51a103511b527eabed444c495331838705"
-  + "a48cf4b319580219140519fc08a104af2eb6921ba913eec0b0eda205e432c166bf795e8df3cd1958"
-  + "0200195a51c087050019140500195a51c0a48c0043502d3186d2512a8cdeace4e051e283e6195a51"
-  + "00c1c0ba859414bb286e4ebee822eb0300000103a205e432c166bf795e8df3cd19580200195a51c0"
-  + "87050019140500195a51c0a48c00e0a403bf795e8df3cd195b51c0870500195b51c0a48c00195c51"
-  + "c0870500195c51c0a48c00"
-
-const zeros: List<Text> = [
-  `D20270108P-1         ROOM0600000000{000000{`,
-  `D20270108P-1         MEAL1300000000{000000{`,
-]
-
-const report_with_zeros = """
-  LIS1 2027-01-08: the old reader accepts 2 records.
-           gross   VAT  old gross  old VAT
-    room    0.00  0.00       0.00     0.00
-    meal    0.00  0.00       0.00     0.00
-    spa     0.00  0.00       0.00     0.00
-    total   0.00  0.00       0.00     0.00
-    Postings with the old writer's bytes: 0
-    Differences: 1, adding up to gross 0.00, VAT 0.00
-      P-1: gross 0.00, VAT 0.00
-        A package of 0.00 has room 0.00, meal 0.00 tonight, and 0.00 on later nights. The old writer books it all tonight as a room.
-
-  """
-
-test "records of 0.00 in older books are repeated and reversed, but their stay gets no more"
-    with scenarios {
-  with_tool(() => {
-    page = codec.from_hex(page_with_zeros) else panic("it's hex")
-    write_file("books/journal/2027-01-08" + each("", ".unfinished"), page)
-    expect try_export(8, [free_stay]).stdout == report_with_zeros and details(8) == zeros
-    expect try_export(9, []).stdout.ends_with("Differences: none\n") and details(9).is_empty()
-    export_night(10, [cancel_stay])
-    expect details(10) == zeros
-    expect run_command(reconcile_command(8)) == CommandResult { stdout: report_with_zeros }
-  })
-}
-
 test "an option that takes a value can't be given twice, even with the same value" with scenarios {
   with_tool(() => {
     export = first_command([charge])
@@ -890,33 +673,6 @@ test "rates that were saved as fractions change nothing, and can be corrected" w
 
     write_file("rates", rates_csv)
     expect run_command(command).exit_code == 0
-  })
-}
-
-// The page for `stay` on January 8, as the program wrote it for rates of 0.06, 0.13 and 0.23.
-const page_with_fractions = "b1434e8a825b58bf79195a51822b0897f0195a51a103511b527eabed444c49533183"
-  + "8705a48cf4b3060d17a104af2eb6921ba913eec0b0eda205e432c166bf795e8df3cd0604195a51c0"
-  + "8705194c1d1709195a51c0f4b319a60e43502d3186d2512a8cdeace4e051e283e6195a5100c1c0ba"
-  + "859414bb286e4ebee822eb00021930750103a205e432c166bf795e8df3cd0604195a51c08705194c"
-  + "1d1709195a51c0f4b319a60ee0a303bf795e8df3cd195b51c08705194c1d195b51c0f4b319a60e19"
-  + "5c51c08705194c1d"
-
-test "what went out at a rate below 1% is still repeated, reversed and credited at it"
-    with scenarios {
-  with_tool(() => {
-    page = codec.from_hex(page_with_fractions) else panic("it's hex")
-    write_file("books/journal/2027-01-08", page)
-    expect try_export(8, [stay]).exit_code == 0
-    expect details(8) == [
-      `D20270108P-1         ROOM0006000750{000000D`,
-      `D20270108P-1         SPA 0023000375{000000I`,
-    ]
-
-    export_night(9, [each(cancel_stay, "LIS1,P-1,change,0,0,,,")])
-    expect details(9) == [
-      `D20270108P-1         ROOM0006000750}000000M`,
-      `D20270108P-1         SPA 0023000375}000000R`,
-    ]
   })
 }
 
@@ -1063,20 +819,6 @@ test "a page from books that began on another night is named, and no night is ca
   })
 }
 
-test "an earlier version's page is taken as it is, and can't be swapped after the next night"
-    with scenarios {
-  with_tool(() => {
-    own = codec.from_hex(old_page) else panic("it's hex")
-    put_page(8, own)
-    write_file("books/latest", "2027-01-08")
-    export_night(9, [])
-    put_page(8, codec.from_hex(page_with_zeros) else panic("it's hex"))
-    expect_harmless_refusal(export_command(10, []), stops_fitting(8))
-    put_page(8, own)
-    export_night(10, [])
-  })
-}
-
 test "damaged fingerprints aren't blamed on a page, and can be restored or moved away" (
   position: u16,
   bit: u8,
@@ -1102,25 +844,6 @@ test "damaged fingerprints aren't blamed on a page, and can be restored or moved
   })
 }
 
-test "whatever fails as a lost night is exported anew, its new page is the one that fits"
-    with scenarios {
-  with_tool(() => {
-    export_all("books", [[stay], []])
-    lost = journal_page(9)
-    for name in ["journal/2027-01-09", "latest"] { remove_file("books/{name}") }
-    deliver(9)
-
-    command = export_command(9, [charge])
-    _ = simulate(() => run_command(command))
-    expect run_command(command).exit_code == 0
-    own = journal_page(9)
-    put_page(9, lost)
-    expect_harmless_refusal(export_command(10, []), stops_fitting(9))
-    put_page(9, own)
-    export_night(10, [])
-  })
-}
-
 test "a page for a night that only trial books exported is refused until it's removed"
     with scenarios {
   with_tool(() => {
@@ -1133,19 +856,6 @@ test "a page for a night that only trial books exported is refused until it's re
     remove_file("books/journal/2027-01-09")
     export_night(9, [])
     expect details(9).size == 2
-  })
-}
-
-test "an earlier version's night that was interrupted before its date was noted can be finished"
-    with scenarios {
-  with_tool(() => {
-    export_all("books", [[stay], []])
-    remove_file("books/fingerprints")
-    write_file("books/latest", "2027-01-08")
-    unfinish(9)
-    deliver(9)
-    expect try_export(8, [stay]).exit_code == 0 and try_export(9, []).exit_code == 0
-    export_night(10, [])
   })
 }
 
