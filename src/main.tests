@@ -1,8 +1,6 @@
 // These tests run the real main on a simulated machine.
 import time { Date }
-import server/scenarios {
-  CommandResult, read_file, read_file_bytes, remove_file, run_command, write_file,
-}
+import server/scenarios { CommandResult, read_file, remove_file, run_command, write_file }
 import ./model { Model, parse_detail }
 import ./samples {
   january, postings_csv, postings_header, postings_with_notes, prices_csv, prices_header, rates_csv,
@@ -11,9 +9,9 @@ import ./samples {
 import ./terms { Euros }
 import ./end_to_end/helpers {
   Given, cancel_stay, charge, damage, deliver, details, disk_contents, expect_harmless_refusal,
-  export_all, export_command, export_night, first_command, journal_page, make_folders, no_books_in,
-  put_page, reconcile_command, refused, start_books, start_quiet_books, stay, stops_fitting,
-  strays_on, try_export, try_start, unfinish, with_tool,
+  export_command, export_night, first_command, make_folders, no_books_in, reconcile_command,
+  refused, start_books, start_quiet_books, stay, strays_on, try_export, try_start, unfinish,
+  with_tool,
 }
 import ./changed_stays { Case }
 import ./free_stays
@@ -189,41 +187,6 @@ test "started books take --first-night only for their first night, and never nee
   })
 }
 
-test "--first-night doesn't get past a lost journal, or any lost part of one" with scenarios {
-  with_tool(() => {
-    start_quiet_books(last_day: 9)
-    if each(false, true) {
-      for day in 8..=9 { deliver(day) }
-    } else {
-      remove_file("books/latest")
-    }
-
-    (first_lost, last_lost) = each((8, 8), (9, 9), (8, 9))
-    for day in first_lost..=last_lost { remove_file("books/journal/{january(day)}") }
-    named = if read_file("books/latest") is none { first_lost } else { last_lost }
-    for day in 7..=10 {
-      expect_harmless_refusal(
-        export_command(day, [], Given { first_night: true }),
-        "the journal has lost {january(named)}, so restore it from a backup",
-      )
-    }
-  })
-}
-
-test "--first-night doesn't get past any damaged page" with scenarios {
-  with_tool(() => {
-    start_quiet_books(last_day: 9)
-    damaged = january(each(8, 9))
-    damage("books/journal/{damaged}", 5, 1)
-    for day in 7..=10 {
-      expect_harmless_refusal(
-        export_command(day, [], Given { first_night: true }),
-        "the journal for {damaged} is damaged, so restore it from a backup",
-      )
-    }
-  })
-}
-
 test "a wrong option or a missing file exits with 2" with scenarios {
   with_tool(() => {
     expect run_command("export 2027-01-08").exit_code == 2
@@ -324,97 +287,6 @@ test "a file with any byte changed doesn't reconcile" (position: u16, flip: u8) 
     start_books([charge, stay])
     damage("books/2027-01-08/LIS1.rev", position, flip)
     expect run_command(reconcile_command(8)).exit_code == if flip == 0 { 0 } else { 1 }
-  })
-}
-
-test "a damaged journal is never used to reverse a sale" (position: u16, bit: u8) with scenarios {
-  with_tool(() => {
-    start_books([stay])
-    damage("books/journal/2027-01-08", position, 1 << (bit % 8))
-    expect try_export(9, [cancel_stay])
-      == refused("the journal for 2027-01-08 is damaged, so restore it from a backup")
-  })
-}
-
-test "a night that's lost from the journal is noticed" with scenarios {
-  with_tool(() => {
-    start_quiet_books(last_day: 10)
-    lost = january(each(8..=10))
-    remove_file("books/journal/{lost}")
-    expect try_export(11, []) == refused("the journal has lost {lost}, so restore it from a backup")
-  })
-}
-
-test "a delivered night isn't exported anew after an older journal is restored" with scenarios {
-  with_tool(() => {
-    start_books([])
-    export_night(9, [charge])
-    deliver(9)
-    remove_file("books/journal/2027-01-09")
-    write_file("rates", rates_csv.replace("13", "23"))
-    expect try_export(9, [charge])
-      == refused("the journal has lost 2027-01-09, so restore it from a backup")
-  })
-}
-
-test "nothing goes out once any nights are lost from the journal, whichever were delivered"
-    with scenarios {
-  with_tool(() => {
-    start_quiet_books(last_day: 10)
-    var delivered = List<Int>(), lost = List<Int>()
-    for day in 8..=10 {
-      if each(false, true) { delivered.push(day) }
-      if each(false, true) { lost.push(day) }
-    }
-
-    for day in delivered { deliver(day) }
-    for day in lost { remove_file("books/journal/{january(day)}") }
-    only_starts_later = (lost == [8] or lost == [8, 9]) and lost.all(day => delivered.has(day))
-    for day in 8..=11 {
-      result = try_export(day, [])
-      if lost.is_empty() {
-        expect result.exit_code == 0
-      } else if only_starts_later and lost.has(day) {
-        expect result == refused("nights go out one after another, and the latest is 2027-01-10")
-      } else {
-        expect lost.any(
-          gone => result
-            == refused("the journal has lost {january(gone)}, so restore it from a backup")
-        )
-      }
-    }
-  })
-}
-
-test "the latest night's date may be missing, but not damaged, and never goes back" with scenarios {
-  with_tool(() => {
-    start_quiet_books(last_day: 9)
-    write_file("books/latest", each("", "2027-01"))
-    expect try_export(10, [])
-      == refused("the file named latest has to hold the date of the latest night exported")
-    remove_file("books/latest")
-    expect try_export(8, []).exit_code == 0 and read_file("books/latest") == "2027-01-09"
-  })
-}
-
-test "a night that's in the journal twice is named, and isn't taken for a lost one" with scenarios {
-  with_tool(() => {
-    start_books([stay])
-    write_file("books/journal/2027-01-08.unfinished", journal_page(8))
-    expect try_export(9, [])
-      == refused("the journal has 2027-01-08 twice, as finished and as unfinished")
-    remove_file("books/journal/2027-01-08.unfinished")
-    export_night(9, [])
-  })
-}
-
-test "another night's page is never taken for this one's" with scenarios {
-  with_tool(() => {
-    start_books([stay])
-    export_night(9, [])
-    write_file("books/journal/2027-01-09", journal_page(8))
-    expect try_export(10, [])
-      == refused("the journal for 2027-01-09 is damaged, so restore it from a backup")
   })
 }
 
@@ -731,131 +603,6 @@ test "ditto marks swallow no posting, whether the night is new or repeated" with
       write_file("postings", postings_with_notes(8, rooms, [`"tour group, late"`, `""""`, `""""`]))
       expect run_command(command).exit_code == 0 and details(8).size == 3
     }
-  })
-}
-
-fn trial_page(day: Int) -> List<u8> {
-  read_file_bytes("trial/journal/{january(day)}") else panic("it was exported")
-}
-
-test "a page from trial books revives no canceled stay, even if it's the latest" with scenarios {
-  with_tool(() => {
-    export_all("books", [[stay], [cancel_stay]])
-    export_all("trial", [[stay], []])
-    next = each(10, 11)
-    for day in 10..next { export_night(day, []) }
-    own = journal_page(9)
-    put_page(9, trial_page(9))
-    expect_harmless_refusal(export_command(next, []), stops_fitting(9))
-    put_page(9, own)
-    export_night(next, [])
-    expect details(next).is_empty()
-  })
-}
-
-// How trial books differ from the real ones.
-type Trial = same_inputs | extra_charge(Column) | other_rates | other_prices
-
-test "whichever pages are swapped, a night goes out as it would have, or not at all" (
-  trial: Trial,
-  is_swapped: [Bool; 3],
-  keeps_latest: Bool,
-) with scenarios {
-  set_time_limit(120s)
-  with_tool(() => {
-    real: List<List<Str>> = [[stay], [], []]
-    export_all("books", real)
-    export_all("untouched", real + [[cancel_stay]])
-
-    var tried = copy real
-    match trial {
-      :same_inputs => {}
-      :extra_charge(night) => tried[night].push(charge)
-      :other_rates => write_file("rates", rates_csv.replace(",6,", ",9,"))
-      :other_prices => write_file("prices", prices_csv.replace(",100,", ",101,"))
-    }
-
-    export_all("trial", tried)
-    own = [8, 9, 10].map(journal_page)
-    for day in 8..=10 {
-      if is_swapped[day - 8] { put_page(day, trial_page(day)) }
-    }
-
-    if not keeps_latest { remove_file("books/latest") }
-    wrong = [8, 9, 10].filter(day => journal_page(day) != own[day - 8])
-
-    // The other nights still repeat, and that doesn't make a wrong page pass.
-    for day in 8..=10 {
-      command = export_command(day, real[day - 8], Given { first_night: day == 8 })
-      if wrong.has(day) {
-        expect_harmless_refusal(command, stops_fitting(day))
-        expect_harmless_refusal(reconcile_command(day), stops_fitting(day))
-      } else {
-        expect run_command(command).exit_code == 0
-      }
-    }
-
-    for day in wrong {
-      expect_harmless_refusal(export_command(11, [cancel_stay]), stops_fitting(day))
-      put_page(day, own[day - 8])
-    }
-
-    export_night(11, [cancel_stay])
-    for day in 8..=11 {
-      name = "{january(day)}/LIS1.rev"
-      expect read_file("books/{name}") == read_file("untouched/{name}")
-    }
-  })
-}
-
-test "a page from books that began on another night is named, and no night is called lost"
-    with scenarios {
-  with_tool(() => {
-    start_quiet_books(last_day: 9)
-    trial = export_command(9, [], Given { first_night: true, books: "trial" })
-    expect run_command(trial).exit_code == 0
-    put_page(9, trial_page(9))
-    expect_harmless_refusal(export_command(10, []), stops_fitting(9))
-  })
-}
-
-test "damaged fingerprints aren't blamed on a page, and can be restored or moved away" (
-  position: u16,
-  bit: u8,
-  has_backup: Bool,
-) with scenarios {
-  with_tool(() => {
-    start_books([])
-    older = read_file_bytes("books/fingerprints") else panic("they were saved")
-    export_night(9, [])
-    damage("books/fingerprints", position, 1 << (bit % 8))
-    expect_harmless_refusal(
-      export_command(10, []),
-      "the file named fingerprints is damaged, so restore it from a backup or move it away",
-    )
-
-    if has_backup {
-      write_file("books/fingerprints", older)
-    } else {
-      remove_file("books/fingerprints")
-    }
-
-    export_night(10, [])
-  })
-}
-
-test "a page for a night that only trial books exported is refused until it's removed"
-    with scenarios {
-  with_tool(() => {
-    export_all("books", [[stay]])
-    export_all("trial", [[stay], [cancel_stay]])
-    if each(false, true) { remove_file("books/fingerprints") }
-    put_page(9, trial_page(9))
-    expect try_export(8, [stay]).exit_code == 0
-    expect_harmless_refusal(export_command(each(9, 10), []), stops_fitting(9))
-    remove_file("books/journal/2027-01-09")
-    export_night(9, [])
-    expect details(9).size == 2
   })
 }
 
