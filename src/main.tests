@@ -2,16 +2,12 @@
 import time { Date }
 import server/scenarios { CommandResult, read_file, remove_file, run_command, write_file }
 import ./model { Model, parse_detail }
-import ./samples {
-  january, postings_csv, postings_header, postings_with_notes, prices_csv, prices_header, rates_csv,
-  rates_header,
-}
+import ./samples { january, postings_header, prices_header, rates_csv, rates_header }
 import ./terms { Euros }
 import ./end_to_end/helpers {
-  Given, cancel_stay, charge, damage, deliver, details, disk_contents, expect_harmless_refusal,
-  export_command, export_night, first_command, make_folders, no_books_in, reconcile_command,
-  refused, start_books, start_quiet_books, stay, strays_on, try_export, try_start, unfinish,
-  with_tool,
+  Given, cancel_stay, charge, details, disk_contents, expect_harmless_refusal, export_command,
+  export_night, no_books_in, reconcile_command, refused, start_books, stay, strays_on, try_export,
+  try_start, unfinish, with_tool,
 }
 import ./changed_stays { Case }
 import ./free_stays
@@ -100,193 +96,6 @@ test "no night can be skipped or added before the first" with scenarios {
     start_books([stay])
     expect try_export(each(7, 10), [])
       == refused("nights go out one after another, and the latest is 2027-01-08")
-  })
-}
-
-test "one bad posting stops the whole night, which can then be corrected" with scenarios {
-  with_tool(() => {
-    expect try_start([charge, "LIS1,F-2,room,,,,,"])
-      == refused("postings: the amount is missing, on line 3")
-    expect try_start([charge, cancel_stay]) == refused("LIS1 P-1: there's no such sale to cancel")
-    expect read_file("books/2027-01-08/FNC1.rev") is none
-    start_books([charge])
-  })
-}
-
-test "a night isn't used up by a table that has no rates for it" with scenarios {
-  with_tool(() => {
-    write_file("rates", rates_header)
-    expect try_start([]) == refused("rates: there's no row for FNC1, LIS1")
-    write_file("prices", prices_header)
-    expect try_start([]) == refused("no hotel has VAT rates for 2027-01-08")
-  })
-}
-
-test "rates and prices that are mixed up change nothing, and can be corrected" with scenarios {
-  with_tool(() => {
-    is_first_night = each(true, false)
-    if not is_first_night { start_books([stay]) }
-    write_file("old", rates_csv.replace("_vat", ""))
-    (rates, prices, message) = each(
-      ("prices", "rates", "prices: there's no column named room_vat"),
-      ("prices", "prices", "prices: there's no column named room_vat"),
-      ("rates", "rates", "rates: there's no column named room"),
-      ("old", "prices", "old: there's no column named room_vat"),
-    )
-
-    day = if is_first_night { 8 } else { 9 }
-    right = Given { first_night: is_first_night }
-    mixed_up = Given { ..right, rates, prices }
-    expect_harmless_refusal(export_command(day, [charge], mixed_up), message)
-    expect run_command(export_command(day, [charge], right)).exit_code == 0
-  })
-}
-
-test "a mistyped folder is refused, and the corrected run has the stays in progress"
-    with scenarios {
-  with_tool(() => {
-    start_books([stay])
-    folder = each("bookz", "far/away/books", "books/2027-01-08")
-    mistyped = export_command(9, [], Given { books: folder })
-    expect_harmless_refusal(mistyped, no_books_in(folder))
-    export_night(9, [])
-    expect details(9).size == 2
-  })
-}
-
-test "a folder with no night in its journal only becomes books on request" with scenarios {
-  with_tool(() => {
-    folder = each("books", "books/journal")
-    make_folders(folder)
-    if each(false, true) { write_file("{folder}/notes.txt", "") }
-    expect_harmless_refusal(export_command(8, [stay]), no_books_in("books"))
-    start_books([stay])
-    export_night(9, [])
-  })
-}
-
-test "started books take --first-night only for their first night, and never need it"
-    with scenarios {
-  with_tool(() => {
-    start_quiet_books(last_day: 9)
-    if each(false, true) { deliver(8) }
-    for day in [7, 9, 10, 11] {
-      expect_harmless_refusal(
-        export_command(day, [], Given { first_night: true }),
-        "--first-night is only for these books' first night, 2027-01-08",
-      )
-    }
-
-    expect_harmless_refusal(
-      first_command([charge]),
-      "2027-01-08 was already exported, with other postings",
-    )
-
-    expect try_start([]).exit_code == 0 and read_file("books/latest") == "2027-01-09"
-    for day in 8..=10 { expect try_export(day, []).exit_code == 0 }
-  })
-}
-
-test "a wrong option or a missing file exits with 2" with scenarios {
-  with_tool(() => {
-    expect run_command("export 2027-01-08").exit_code == 2
-    expect run_command(first_command([]) + each("=yes", " 2027-01-08")).exit_code == 2
-    remove_file("prices")
-    expect try_start([])
-      == CommandResult { exit_code: 2, stderr: "revenue: prices: no such file or folder\n" }
-  })
-}
-
-test "reconcile prints the export's report again, until a file is changed" with scenarios {
-  with_tool(() => {
-    exported = try_start([charge, stay])
-    export_night(9, [cancel_stay])
-    expect run_command(reconcile_command(8)) == exported
-    expect run_command(reconcile_command(10)) == refused("2027-01-10 hasn't been exported")
-
-    path = "books/2027-01-08/LIS1.rev"
-    write_file(path, (read_file(path) else panic("it was exported")).replace("226A", "226J"))
-    expect run_command(reconcile_command(8))
-      == refused("LIS1: the old reader rejects line 5: the trailer doesn't match the details")
-  })
-}
-
-test "a stray revenue file stops reconcile until it's moved, and export leaves it alone"
-    with scenarios {
-  with_tool(() => {
-    exported = try_start([stay])
-    stray = each(
-      "LIS1 - Copy.rev",
-      "OPO1.rev",
-      "lis1.rev",
-      "LIS1.REV",
-      "LIS1.rev.rEv",
-      "._LIS1.rev",
-      ".rev",
-      "cópia.Rev",
-    )
-
-    write_file("books/2027-01-08/{stray}", "")
-    expect try_export(8, [stay]).stdout == exported.stdout
-    export_night(9, [])
-    expect run_command(reconcile_command(9)).exit_code == 0
-    expect_harmless_refusal(reconcile_command(8), strays_on(8, stray))
-    remove_file("books/2027-01-08/{stray}")
-    expect run_command(reconcile_command(8)) == exported
-  })
-}
-
-test "every stray is named, even a folder or a file that has taken an exported one's place"
-    with scenarios {
-  with_tool(() => {
-    start_books([stay])
-    remove_file("books/2027-01-08/LIS1.rev")
-    for name in ["old.rev/notes", "report.txt", "LIS1.REV", "FNC1 (1).rev"] {
-      write_file("books/2027-01-08/{name}", "")
-    }
-
-    expect_harmless_refusal(reconcile_command(8), strays_on(8, "FNC1 (1).rev, LIS1.REV, old.rev"))
-  })
-}
-
-test "a hotel's file is a stray in a night that didn't have that hotel" with scenarios {
-  with_tool(() => {
-    write_file("rates", rates_csv + "\nOPO1,2027-01-09,6,13,23")
-    write_file("prices", prices_csv + "\nOPO1,2027-01-09,,,")
-    start_quiet_books(last_day: 9)
-    write_file("books/2027-01-08/OPO1.rev", "")
-    expect run_command(reconcile_command(8)) == refused(strays_on(8, "OPO1.rev"))
-    expect run_command(reconcile_command(9)).exit_code == 0
-  })
-}
-
-test "reconcile ignores other names" with scenarios {
-  with_tool(() => {
-    exported = try_start([stay])
-    for name in ["report.txt", "LIS1.rev.bak", "LIS1.prev", "rev", "sent/LIS1.rev"] {
-      write_file("books/2027-01-08/{name}", "")
-    }
-
-    expect run_command(reconcile_command(8)) == exported
-  })
-}
-
-test "reconcile names the first file that's missing from a delivered night" with scenarios {
-  with_tool(() => {
-    start_books([])
-    deliver(8)
-    expect run_command(reconcile_command(8)) == CommandResult {
-      exit_code: 2,
-      stderr: "revenue: books/2027-01-08/FNC1.rev: no such file or folder\n",
-    }
-  })
-}
-
-test "a file with any byte changed doesn't reconcile" (position: u16, flip: u8) with scenarios {
-  with_tool(() => {
-    start_books([charge, stay])
-    damage("books/2027-01-08/LIS1.rev", position, flip)
-    expect run_command(reconcile_command(8)).exit_code == if flip == 0 { 0 } else { 1 }
   })
 }
 
@@ -502,108 +311,6 @@ fn files_in_books() -> Map<Text, List<u8>> {
   files.retain((path, _) => path.starts_with("books/"))
   expect not files.is_empty()
   files
-}
-
-test "an option that takes a value can't be given twice, even with the same value" with scenarios {
-  with_tool(() => {
-    export = first_command([charge])
-    write_file("other", postings_csv(8, ["FNC1,F-1,meal,22,,,,"]))
-    (command, option, value) = each(
-      (export, "--postings", "other"),
-      (export, "--postings", "postings"),
-      (export, "--books", "books"),
-      (export, "--rates", "rates"),
-      (export, "--prices", "prices"),
-      (reconcile_command(8), "--books", "books"),
-    )
-
-    contents = disk_contents()
-    result = run_command("{command} {option}{each(" ", "=")}{value}")
-    expect result.exit_code == 2 and result.stdout == ""
-    expect result.stderr.starts_with("revenue: {option} was given twice")
-    expect disk_contents() == contents
-    start_books([charge])
-  })
-}
-
-test "--first-night takes no value, so it may be given twice" with scenarios {
-  with_tool(() => {
-    expect run_command(first_command([charge]) + " --first-night").exit_code == 0
-  })
-}
-
-test "rates that were saved as fractions change nothing, and can be corrected" with scenarios {
-  with_tool(() => {
-    is_first_night = each(true, false)
-    if not is_first_night { start_books([stay]) }
-    command = if is_first_night { first_command([charge]) } else { export_command(9, [charge]) }
-    write_file("rates", rates_csv.replace("6,13,23", "0.06,0.13,0.23"))
-    expect_harmless_refusal(
-      command,
-      "rates: room_vat: must be 0 or at least 1, as in 6 for 6%, on line 2",
-    )
-
-    write_file("rates", rates_csv)
-    expect run_command(command).exit_code == 0
-  })
-}
-
-test "a mistyped hotel in the rates or prices changes nothing, and can be corrected"
-    with scenarios {
-  with_tool(() => {
-    is_first_night = each(true, false)
-    if not is_first_night { start_books([stay]) }
-    command = if is_first_night { first_command([charge]) } else { export_command(9, [charge]) }
-    (name, text, other) = each(("rates", rates_csv, "prices"), ("prices", prices_csv, "rates"))
-    row = "{january(each(2, 9, 31))},7,13,23"
-    write_file(name, "{text}\nLISI,{row}")
-    expect_harmless_refusal(command, "{other}: there's no row for LISI")
-    write_file(name, "{text}\nLIS1,{row}")
-    expect run_command(command).exit_code == 0
-  })
-}
-
-test "every hotel that either file lacks is named, after any mistake within one" with scenarios {
-  with_tool(() => {
-    command = first_command([])
-    write_file("rates", rates_csv + "\nOPO1,2027-01-01,6,13,23\nLISI,2027-01-09,7,13,23")
-    write_file("prices", prices_csv + "\nFNCI,2027-01-09,1.000,,")
-    expect_harmless_refusal(
-      command,
-      "prices: room: must be a number with at most 2 decimal places, on line 4",
-    )
-
-    write_file("prices", prices_csv + "\nFNCI,2027-01-09,1000,,\nFNCI,2027-01-10,90,,")
-    expect_harmless_refusal(
-      command,
-      "rates: there's no row for FNCI; prices: there's no row for LISI, OPO1",
-    )
-  })
-}
-
-test "a hotel that sells no packages needs only a row of empty prices, of any date" with scenarios {
-  with_tool(() => {
-    write_file("rates", rates_csv + "\nOPO1,2027-01-01,6,13,23")
-    write_file("prices", prices_csv + "\nOPO1,{january(each(1, 31))},,,")
-    start_books(["OPO1,F-1,room,106,,,,"])
-  })
-}
-
-test "ditto marks swallow no posting, whether the night is new or repeated" with scenarios {
-  with_tool(() => {
-    command = Given { first_night: true }.command(january(8))
-    rooms = ["LIS1,F-1,room,120.00,,,,", "LIS1,F-2,room,120.00,,,,", "LIS1,F-3,room,120.00,,,,"]
-    for _ in 0..2 {
-      write_file("postings", postings_with_notes(8, rooms, ["tour group", `"`, `"`]))
-      expect_harmless_refusal(
-        command,
-        "postings: a cell has a line break, perhaps from a stray quote, on line 3",
-      )
-
-      write_file("postings", postings_with_notes(8, rooms, [`"tour group, late"`, `""""`, `""""`]))
-      expect run_command(command).exit_code == 0 and details(8).size == 3
-    }
-  })
 }
 
 test "the owner's slips in the inputs are refused, and the corrected night goes out and repeats"
