@@ -1,10 +1,13 @@
 // The owner's example of stays that are given away, with what each export in turn has to print.
-import ./changed_stays { Case }
+import server/scenarios { read_file, write_file }
+import /src/samples { prices_header, rates_header }
+import ../helpers { with_tool }
+import ./outcomes { Case, expect_outcomes }
 
-pub const rates = "LIS1,2027-01-01,6,13,23\nLIS1,2027-02-01,7,13,23\n"
-pub const prices = "LIS1,2027-01-01,110,30,60\nLIS1,2027-02-02,120,30,60\n"
+const rates = "LIS1,2027-01-01,6,13,23\nLIS1,2027-02-01,7,13,23\n"
+const prices = "LIS1,2027-01-01,110,30,60\nLIS1,2027-02-02,120,30,60\n"
 
-pub const cases: List<Case> = [
+const cases: List<Case> = [
   Case {
     night: "2027-01-30",
     rows: [
@@ -43,6 +46,18 @@ pub const cases: List<Case> = [
     outcome: :report(february_3),
   },
 ]
+
+test "free stays have no records, and every night repeats and reconciles as it was" with scenarios {
+  with_tool(() => {
+    write_file("rates", rates_header + rates)
+    write_file("prices", prices_header + prices)
+    expect_outcomes(cases)
+    expect read_file("books/2027-01-31/LIS1.rev")
+      == "HLIS1  20270131                            \r\nT000000000000000000\{000000000000\{          \r\n"
+    file = read_file("books/2027-02-01/LIS1.rev") else panic("it was exported")
+    expect file.lines() is [_, `D20270201T-1         ROOM0700000000A000000{`, _]
+  })
+}
 
 const january_30 = """
   LIS1 2027-01-30: the old reader accepts 4 records.

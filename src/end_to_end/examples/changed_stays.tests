@@ -1,12 +1,13 @@
 // The owner's example of stays that are changed, with what each export in turn has to print.
+import server/scenarios { read_file, write_file }
+import /src/samples { prices_header, rates_header }
+import ../helpers { with_tool }
+import ./outcomes { Case, expect_outcomes }
 
-pub type Outcome = report(Text) | refusal(Text)
-pub data Case { night: Text, rows: List<Text>, outcome: Outcome }
+const rates = "LIS1,2027-01-01,6,13,23\nLIS1,2027-02-01,7,13,23\n"
+const prices = "LIS1,2027-01-01,95,30,65\nLIS1,2027-02-01,110,30,65\n"
 
-pub const rates = "LIS1,2027-01-01,6,13,23\nLIS1,2027-02-01,7,13,23\n"
-pub const prices = "LIS1,2027-01-01,95,30,65\nLIS1,2027-02-01,110,30,65\n"
-
-pub const cases: List<Case> = [
+const cases: List<Case> = [
   Case {
     night: "2027-01-30",
     rows: [
@@ -47,6 +48,16 @@ pub const cases: List<Case> = [
   },
   Case { night: "2027-02-03", rows: ["LIS1,P-2,change,0.00,0,,,"], outcome: :report(february_3) },
 ]
+
+test "stays are changed, and every night then repeats and reconciles as it was" with scenarios {
+  with_tool(() => {
+    write_file("rates", rates_header + rates)
+    write_file("prices", prices_header + prices)
+    expect_outcomes(cases)
+    file = read_file("books/2027-02-02/LIS1.rev") else panic("it was exported")
+    expect file.lines().has(`D20270130P-1         ROOM0600000000J000000}`)
+  })
+}
 
 const january_30 = """
   LIS1 2027-01-30: the old reader accepts 11 records.
