@@ -27,9 +27,11 @@ pub const prices_csv = prices_header + """
   """
 
 // Each row has the cells that follow the night.
-pub fn postings_csv(day: Int, rows: [Str]) -> Text {
-  postings_header + rows.map(row => "{january(day)},{row}\n").join("")
+pub fn postings_on(night: Date, rows: [Str]) -> Text {
+  postings_header + rows.map(row => "{night},{row}\n").join("")
 }
+
+pub fn postings_csv(day: Int, rows: [Str]) -> Text { postings_on(january(day), rows) }
 
 // The same, with a further column that has a note for each row.
 pub fn postings_with_notes(day: Int, rows: [Str], notes: [Str]) -> Text {

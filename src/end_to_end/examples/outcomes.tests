@@ -1,7 +1,7 @@
 // Runs an example that's a list of exports, each with the report or the refusal that it has to get.
 import time { Date }
 import server/scenarios { CommandResult, run_command, write_file }
-import /src/samples { postings_header }
+import /src/samples { postings_on }
 import ../helpers { Given, disk_contents, expect_harmless_refusal, refused }
 
 pub type Outcome = report(Text) | refusal(Text)
@@ -12,8 +12,8 @@ const first_night = "2027-01-30"
 
 // Saves the case's postings, and returns the command that exports them.
 fn Case.command(self) -> Text {
-  write_file("postings", postings_header + @rows.map(row => "{@night},{row}\n").join(""))
   night = Date.parse(@night) else panic("it's a date")
+  write_file("postings", postings_on(night, @rows.map(row => row[..])))
   Given { first_night: @night == first_night }.command(night)
 }
 
