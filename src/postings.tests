@@ -95,6 +95,21 @@ test "only a change may have no nights, and then it has nothing else" {
     == "a change with no nights left has no rooms, meals or spa visits"
 }
 
+test "of a row's several mistakes, one in its counts is named before one in its amount" {
+  kind = each("room", "cancel", "package", "change")
+  expect problem("{kind},-1,1000,0,,").starts_with("nights: ")
+  expect problem("{kind},-1,{each("", "2")},0,,") == "rooms: must be at least 1"
+  expect problem(each("room,,2,,,", "cancel,5,2,,,"))
+    == "only a package has nights, rooms, meals or spa visits"
+  expect problem("change,,0,1,,")
+    == "a change with no nights left has no rooms, meals or spa visits"
+}
+
+test "a row with no amount and no nights lacks a package's amount, but a change's nights" {
+  expect problem("package,,,,,") == "the amount is missing"
+  expect problem("change,,,,,") == "a change needs its number of nights left"
+}
+
 test "changes whose fees could fill the memory are refused as they're read" {
   rows = List.filled_by(100, i => "2027-01-08,LIS1,P-{i},change,999999999.99,0,,,\n")
   expect read_postings(header + rows.join(""), january(8)) fails BadInput {

@@ -1,11 +1,11 @@
 // Mistakes in the postings, the rates and the prices.
-import server/scenarios { read_file, run_command, write_file }
+import server/scenarios { read_file, remove_file, run_command, write_file }
 import ../samples {
   january, postings_with_notes, prices_csv, prices_header, rates_csv, rates_header,
 }
 import ./helpers {
   Given, cancel_stay, charge, details, expect_harmless_refusal, export_command, first_command,
-  refused, start_books, stay, try_start, with_tool,
+  refused, start_books, start_quiet_books, stay, try_export, try_start, with_tool,
 }
 
 test "one bad posting stops the whole night, which can then be corrected" with scenarios {
@@ -118,5 +118,16 @@ test "a hotel that sells no packages needs only a row of empty prices, of any da
     write_file("rates", rates_csv + "\nOPO1,2027-01-01,6,13,23")
     write_file("prices", prices_csv + "\nOPO1,{january(each(1, 31))},,,")
     start_books(["OPO1,F-1,room,106,,,,"])
+  })
+}
+
+test "bad rates are named after a lost page, but before a night that's out of turn" with scenarios {
+  with_tool(() => {
+    start_quiet_books(last_day: 9)
+    write_file("rates", "")
+    expect try_export(11, []) == refused("rates: there's no column named hotel")
+    remove_file("books/journal/2027-01-09")
+    expect try_export(11, [])
+      == refused("the journal has lost 2027-01-09, so restore it from a backup")
   })
 }
