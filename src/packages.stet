@@ -3,7 +3,9 @@ import time { Date }
 import ./records { Piece }
 import ./terms { Amount, Category, Euros }
 
-pub type Nights = Int where 1 <= it <= 999
+pub const max_nights = 999
+
+pub type Nights = Int where 1 <= it <= max_nights
 pub type Count = Int where 0 <= it <= 99_999
 pub type Rooms = Count where it >= 1
 pub type PackagePrice = Amount where it >= 0

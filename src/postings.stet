@@ -1,7 +1,7 @@
 // What the front desks posted on one night.
 import csv
 import time { Date }
-import ./packages { Count, Nights, Package, PackagePrice, Rooms }
+import ./packages { Count, Nights, Package, PackagePrice, max_nights }
 import ./records { field_limit }
 import ./revenue_file { max_details }
 import ./rows { BadRow, each_row }
@@ -67,37 +67,68 @@ pub fn read_postings(text: Str, night: Date) -> List<Posting> {
   postings
 }
 
+// Each kind's function says all that the kind allows.
 fn Row.action(self) -> Action {
-  @check_counts()
   match @kind {
-    :room => :sell(:single(:room, @required_amount()))
-    :meal => :sell(:single(:meal, @required_amount()))
-    :spa => :sell(:single(:spa, @required_amount()))
-    :package => :sell(:package(@package()))
-    :cancel if @amount is none => :cancel
-    :cancel => fail BadRow { reason: "a cancellation undoes the whole sale, so it takes no amount" }
-    :change if @nights is none => fail BadRow { reason: "a change needs its number of nights left" }
-    :change if @nights == 0 => :change(:no_nights_left(@package_price()))
-    :change => :change(:nights_left(@package()))
+    :room => @charge(:room)
+    :meal => @charge(:meal)
+    :spa => @charge(:spa)
+    :package => @package()
+    :cancel => @cancellation()
+    :change => @change()
   }
 }
 
-// These limits depend on the kind, so the columns' types can't have them.
-fn Row.check_counts(self) {
-  counts = [@nights, @rooms, @meals, @spa_visits]
-  if @kind is :change and @nights == 0 {
-    if counts.all(count => count is none or count == 0) { return }
-    fail BadRow { reason: "a change with no nights left has no rooms, meals or spa visits" }
+fn Row.charge(self, category: Category) -> Action {
+  @check_no_counts()
+  :sell(:single(category, @required_amount()))
+}
+
+fn Row.package(self) -> Action {
+  @check_ranges(fewest_nights: 1)
+  price = @package_price()
+  nights = @nights else fail BadRow { reason: "a package needs its number of nights" }
+  :sell(:package(@stay(price, nights)))
+}
+
+fn Row.cancellation(self) -> Action {
+  @check_no_counts()
+  if @amount is not none {
+    fail BadRow { reason: "a cancellation undoes the whole sale, so it takes no amount" }
   }
 
-  if @nights is some(nights) and Nights.of(nights) is none {
-    fail BadRow { reason: "nights: must be {if @kind is :change { 0 } else { 1 }} to 999" }
+  :cancel
+}
+
+fn Row.change(self) -> Action {
+  if @nights == 0 {
+    if [@rooms, @meals, @spa_visits].any(count => count is not none and count != 0) {
+      fail BadRow { reason: "a change with no nights left has no rooms, meals or spa visits" }
+    }
+
+    return :change(:no_nights_left(@package_price()))
+  }
+
+  @check_ranges(fewest_nights: 0)
+  nights = @nights else fail BadRow { reason: "a change needs its number of nights left" }
+  :change(:nights_left(@stay(@package_price(), nights)))
+}
+
+// These limits depend on the kind, so the columns' types can't have them.
+fn Row.check_ranges(self, fewest_nights: Int) {
+  if @nights is some(nights) and not (fewest_nights <= nights <= max_nights) {
+    fail BadRow { reason: "nights: must be {fewest_nights} to {max_nights}" }
   }
 
   if @rooms == 0 { fail BadRow { reason: "rooms: must be at least 1" } }
-  if counts.any(count => count is not none) and @kind is not :package | :change {
-    fail BadRow { reason: "only a package has nights, rooms, meals or spa visits" }
-  }
+}
+
+fn Row.check_no_counts(self) {
+  if [@nights, @rooms, @meals, @spa_visits].all(count => count is none) { return }
+
+  // A count that even a package couldn't have gets a package's refusal.
+  @check_ranges(fewest_nights: 1)
+  fail BadRow { reason: "only a package has nights, rooms, meals or spa visits" }
 }
 
 fn Row.required_amount(self) -> Amount {
@@ -109,9 +140,7 @@ fn Row.package_price(self) -> PackagePrice {
     else fail BadRow { reason: "a package's price can't be negative" }
 }
 
-fn Row.package(self) -> Package {
-  price = @package_price()
-  nights = @nights else fail BadRow { reason: "a package needs its number of nights" }
+fn Row.stay(self, price: PackagePrice, nights: Nights) -> Package {
   Package {
     price,
     nights,
