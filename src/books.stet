@@ -9,13 +9,12 @@
 // A night is in the journal before any of its files exists, so no record can go out and then be
 // forgotten or worked out differently. Its fingerprint is saved before that, so an interrupted
 // export never leaves a page that doesn't fit.
-import bytes { Bytes }
-import crc
 import io
 import time { Date, epoch_day }
-import xxh
 import ./batch { Batch }
+import ./fingerprints { Fingerprints, decode_fingerprints, encode_fingerprints, fingerprint }
 import ./nights { Night }
+import ./pages { Page, decode_page, encode_page }
 import ./terms { Hotel }
 
 // It holds the folder's lock. `dates` are the journal's nights, oldest first.
@@ -61,15 +60,6 @@ pub Problem is Shown {
     }
   }
 }
-
-// `first_date` shows whether the journal's earliest pages have been lost.
-data Page { first_date: Date, night: Night }
-Page is Bytes { is_saved = true }
-
-// A night may have one though it has no page, if that was lost or its export was interrupted. An
-// earlier version's page has none until the next new night.
-data Fingerprints { by_night: Map<Date, u64> = Map() }
-Fingerprints is Bytes { is_saved = true }
 
 const unfinished_suffix = ".unfinished"
 
@@ -314,32 +304,4 @@ fn Books.page_path(self, date: Date, is_finished: Bool) -> Path {
   } else {
     "{@folder}/journal/{date}{unfinished_suffix}"
   }
-}
-
-fn fingerprint(page: [u8]) -> u64 { xxh.xxh64(page) }
-
-fn encode_page(page: Page) -> List<u8> {
-  claim decode_page(result) == page
-
-  with_checksum(bytes.encode(page))
-}
-
-fn decode_page(saved: [u8]) -> Page? { bytes.try_decode<Page>(try checked_body(saved)) }
-
-fn encode_fingerprints(fingerprints: Fingerprints) -> List<u8> {
-  claim decode_fingerprints(result) == fingerprints
-
-  with_checksum(bytes.encode(fingerprints))
-}
-
-fn decode_fingerprints(saved: [u8]) -> Fingerprints? {
-  bytes.try_decode<Fingerprints>(try checked_body(saved))
-}
-
-// A checksum comes first, since a damaged amount would otherwise be reversed as if it had gone out.
-fn with_checksum(body: [u8]) -> List<u8> { concat([crc.crc32(0, body).be_bytes(), body]) }
-
-fn checked_body(saved: [u8]) -> [u8]? {
-  checksum = try saved.be32(0)
-  if checksum == crc.crc32(0, saved[4..]) { saved[4..] } else { none }
 }
