@@ -146,8 +146,9 @@ fn new_night(books: Books, date: Date, take postings: List<Posting>, tariff: Tar
   claim if succeeds { last Audit.close returned closed and closed == result }
   claim if succeeds { result.date == date and books.is_next(date) }
 
+  books.check_is_next(date)
   var audit = Audit(date, postings)
-  for earlier in books.dates_before(date) { audit.recall(books.night(earlier)) }
+  for earlier in books.dates { audit.recall(books.night(earlier)) }
   night = audit.close(tariff)
   if night.sheets.is_empty() {
     fail Refusal { message: "no hotel has VAT rates for {date}" }
