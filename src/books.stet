@@ -68,74 +68,107 @@ pub fn Books.night(self, date: Date) -> Night {
 
   // It's the whole night, as its page has it, and that page fits any fingerprint the night has.
   claim if succeeds {
-    last io.read(@page_path(date, @is_finished(date))) returned contents
+    last io.read(path_of(@folder, :page(date, @is_finished(date)))) returned contents
       and decode_page(contents)?.night == result
       and if @fingerprints.by_night.get(date) is some(own) { fingerprint(contents) == own }
   }
 
-  @checked_night(date, io.read(@page_path(date, @is_finished(date))))
+  @checked_night(date, io.read(path_of(@folder, :page(date, @is_finished(date)))))
 }
 
 // Enters the night in the journal, unless it's already there, and writes its files.
 pub fn Books.export(take self, batch: Batch) {
   proved require @has(batch.night.date) or @is_next(batch.night.date)
 
-  // A new night's fingerprint is saved first and then its page, and neither is saved again. All
-  // else that's saved is the latest night's date, and then the batch's files.
-  claim before io.save(path, contents, durable) {
-    durable
-      and io.save never failed
-      and if @has(batch.night.date) or io.save.calls.size >= 2 {
-        @notes_latest(batch, path, contents)
-          or (any io.save(noted_at, noted, _) returned _ { @notes_latest(batch, noted_at, noted) })
-            and any file in batch.files {
-              path == @file_path(batch.night.date, file.hotel) and contents == file.contents
-            }
-      } else if io.save returned _ {
-        path == @page_path(batch.night.date, false)
-          and decode_page(contents)?.night == batch.night
-          and last io.save(fingerprints_path(@folder), listed, _) returned _
-          and decode_fingerprints(listed) is some(Fingerprints { by_night })
-          and by_night.get(batch.night.date) == fingerprint(contents)
-          and every earlier in @dates { @is_kept(by_night, earlier) }
-      } else {
-        path == fingerprints_path(@folder)
-      }
+  spec tonight = batch.night.date
+
+  // Everything is saved in these books' folder, and nothing after a save that failed.
+  claim never uses io.save except [save]
+  claim before save(folder, _, _) { folder == @folder and io.save never failed }
+
+  // The next four claims follow the order of the saves. The fingerprints come first, and are only
+  // saved for a new night.
+  claim before save(_, place, _) {
+    if place is :fingerprints { not @has(tonight) and save never called }
+  }
+
+  // Tonight's page comes straight after them, so it's only saved once. They have its fingerprint,
+  // and keep every earlier night's.
+  claim before save(_, place, page) {
+    if place is :page(_, _) {
+      place == :page(tonight, is_finished: false)
+        and decode_page(page)?.night == batch.night
+        and last save(_, previous, listed) returned _
+        and previous is :fingerprints
+        and decode_fingerprints(listed) is some(Fingerprints { by_night })
+        and by_night.get(tonight) == fingerprint(page)
+        and every earlier in @dates { @is_kept(by_night, earlier) }
+    }
+  }
+
+  // The latest night's date is only noted once tonight is in the journal.
+  claim before save(_, place, noted) {
+    if place is :latest {
+      (@has(tonight) or save(_, :page(tonight, is_finished: false)) returned _)
+        and Date.parse(noted) == @expected_latest(tonight)
+    }
+  }
+
+  // Only then is a revenue file saved, and it's one of the batch's.
+  claim before save(_, place, contents) {
+    if place is :revenue_file(night, hotel) {
+      save(_, :latest) returned _
+        and night == tonight
+        and any file in batch.files { file.hotel == hotel and contents == file.contents }
+    }
   }
 
   // The night isn't finished until all of its files are saved.
   claim before io.rename(_, _, _) { @has_saved(batch) }
   claim if succeeds { @has_saved(batch) }
-  claim if succeeds { @is_finished(batch.night.date) or io.rename returned _ }
+  claim if succeeds { @is_finished(tonight) or io.rename returned _ }
 
   // Nothing is removed, and only this night's page is moved, so no other night is lost.
   claim never uses files except [io.read, io.save, io.rename, io.make_folders, io.sync]
   claim before io.rename(from, to, durable) {
     durable
-      and from == @page_path(batch.night.date, false)
-      and to == @page_path(batch.night.date, true)
+      and from == path_of(@folder, :page(tonight, is_finished: false))
+      and to == path_of(@folder, :page(tonight, is_finished: true))
   }
 
   date = batch.night.date
-  is_new = not @has(date)
-  unfinished_path = @page_path(date, is_finished: false)
+  unfinished_page: Place = :page(date, is_finished: false)
   io.make_folders("{@folder}/journal")
-  if is_new {
-    page = encode_page(Page { first_date: @dates.first() else date, night: batch.night })
-    io.save(fingerprints_path(@folder), encode_fingerprints(@fingerprints_with(date, page)))
-    io.save(unfinished_path, page)
-  } else {
+  if @has(date) {
     io.sync("{@folder}/journal")  // An earlier run may have been killed before it did this.
+  } else {
+    page = encode_page(Page { first_date: @dates.first() else date, night: batch.night })
+    save(@folder, :fingerprints, encode_fingerprints(@fingerprints_with(date, page)))
+    save(@folder, unfinished_page, page)
   }
 
-  // Noting a later page's date would make it pass, even if it's from other books.
-  latest = if is_new { date } else { max(date, @latest else @dates[@dates.size - 1]) }
-  io.save(latest_path(@folder), "{latest}")
+  save(@folder, :latest, "{@latest_after(date)}")
   io.make_folders("{@folder}/{date}")
-  for file in batch.files { io.save(@file_path(date, file.hotel), file.contents) }
-  if not @is_finished(date) {
-    io.rename(unfinished_path, @page_path(date, is_finished: true))
+  for file in batch.files {
+    save(@folder, :revenue_file(date, file.hotel), file.contents)
   }
+
+  if not @is_finished(date) {
+    io.rename(path_of(@folder, unfinished_page), path_of(@folder, :page(date, is_finished: true)))
+  }
+}
+
+// The date that the file `latest` gets when this night is exported.
+fn Books.latest_after(self, date: Date) -> Date {
+  // A new night is always the latest.
+  if not @has(date) { return date }
+
+  // The journal is only asked if the file is missing. Its last page may be from other books, and
+  // noting that page's date would get it past `is_own_page`.
+  so_far = @latest else @dates[@dates.size - 1]
+
+  // The date stays as it is, unless this night was interrupted before its own was noted.
+  max(so_far, date)
 }
 
 // The fingerprints of the journal's pages, and of a new one.
@@ -150,7 +183,7 @@ fn Books.fingerprints_with(self, date: Date, page: [u8]) -> Fingerprints {
     invariant every done in @dates[..i] { @is_kept(by_night, done) }
 
     by_night[earlier] = @fingerprints.by_night.get(earlier)
-      else fingerprint(io.read(@page_path(earlier, is_finished: true)))
+      else fingerprint(io.read(path_of(@folder, :page(earlier, is_finished: true))))
   }
 
   by_night[date] = fingerprint(page)
@@ -162,18 +195,17 @@ spec fn Books.is_kept(self, by_night: Map<Date, u64>, date: Date) -> Bool {
   by_night.has(date) and if @fingerprints.by_night.get(date) is some(own) { by_night[date] == own }
 }
 
-spec fn Books.notes_latest(self, batch: Batch, path: Path, contents: [u8]) -> Bool {
-  path == latest_path(@folder)
-    and Date.parse(contents)
-      == if @has(batch.night.date) {
-        max(batch.night.date, @latest else @dates[@dates.size - 1])
-      } else {
-        batch.night.date
-      }
+// What `latest` has to hold once tonight is in the journal.
+spec fn Books.expected_latest(self, tonight: Date) -> Date {
+  match (@has(tonight), @latest) {
+    (false, _) => tonight
+    (true, some(noted)) => max(tonight, noted)
+    (true, none) => max(tonight, @dates[@dates.size - 1])
+  }
 }
 
 spec fn Books.has_saved(self, batch: Batch) -> Bool {
   every file in batch.files {
-    io.save(@file_path(batch.night.date, file.hotel), file.contents) returned _
+    save(@folder, :revenue_file(batch.night.date, file.hotel), file.contents) returned _
   }
 }

@@ -60,7 +60,7 @@ fn check_unbroken(dates: [Date]) {
 }
 
 fn checked_latest(folder: Path) -> Date? {
-  noted = io.read(latest_path(folder)) catch io.Error { reason: :missing, .. } { return none }
+  noted = io.read(path_of(folder, :latest)) catch io.Error { reason: :missing, .. } { return none }
   Date.parse(noted.trim()) else fail Problem.damaged_latest
 }
 
@@ -73,7 +73,7 @@ fn check_none_lost(dates: [Date], undelivered: [Date], latest: Date?) {
 }
 
 fn checked_fingerprints(folder: Path) -> Fingerprints {
-  saved = io.read(fingerprints_path(folder)) catch io.Error { reason: :missing, .. } {
+  saved = io.read(path_of(folder, :fingerprints)) catch io.Error { reason: :missing, .. } {
     return Fingerprints {}
   }
 
