@@ -1,29 +1,8 @@
 // Says why an entry's lines aren't the ones that the old writer writes.
 import ./accounts { PriceChange }
-import ./legacy { OldCategory, OldPosting }
 import ./nights { Entry }
 import ./records { field_limit, total, vat_in }
 import ./terms { Category, Euros, Rate, Rates, Sum }
-
-// What the old writer would have been sent. It hears nothing of a package's later nights or
-// changes.
-pub fn old_posting(entry: Entry) -> OldPosting? {
-  if entry.event is :later_night | :change(_, _) { return none }
-  category: OldCategory = match entry.account.item {
-    :single(:room, _) => :room
-    :single(:meal, _) => :meal
-    :single(:spa, _) => :spa
-    :package(_) => :package
-  }
-
-  OldPosting {
-    night: entry.account.sold_on,
-    reference: entry.reference,
-    category,
-    amount: entry.account.item.price(),
-    is_cancellation: entry.event is :cancellation,
-  }
-}
 
 pub type Cause =
   | package_divided

@@ -1,6 +1,8 @@
 // What the explanations say of the old writer is held against what the real one does.
 import ./audit { Audit }
+import ./legacy
 import ./nights { Night }
+import ./old_output { old_posting }
 import ./packages { Package, PackagePrice }
 import ./postings { Action, Item, Posting }
 import ./reconciliation { Reconciliation, reconcile }

@@ -1,11 +1,12 @@
 // Checks a nightly file with the old reader, and compares it with what the old writer writes.
 import time { Date }
-import ./differences { causes, old_posting }
+import ./differences { causes }
 import ./legacy { Legacy, Totals }
-import ./nights { Sheet }
+import ./nights { Entry, Sheet }
+import ./old_output { OldOutput, is_sent_to_old_writer }
 import ./records { total }
 import ./revenue_file { line_size, max_details }
-import ./terms { Category, Hotel, Reference, Sum }
+import ./terms { Category, Hotel, Rates, Reference, Sum }
 
 // `change` is the new amounts less the old writer's.
 pub data Difference { reference: Reference, change: Sum, explanations: List<Text> }
@@ -46,6 +47,7 @@ pub Mismatch is Shown {
   }
 }
 
+// Only a test sets `per_old_file`, so that a few postings are enough to fill several old files.
 pub fn reconcile(
   sheet: Sheet,
   date: Date,
@@ -54,63 +56,57 @@ pub fn reconcile(
 ) -> Reconciliation {
   totals = checked_totals(sheet, file)
   check_unchanged(sheet, date, file)
-  old_files = write_old_files(sheet, date, per_old_file)
-  old_totals = total_of_old_files(old_files)
-  if lines_at(file, 0, 1) != lines_at(old_files[0], 0, 1) { fail Mismatch.other_header }
+  OldOutput { lines: old_lines, totals: old_totals } = OldOutput(sheet, date, per_old_file)
+  if line_at(file, 0) != line_at(old_lines, 0) { fail Mismatch.other_header }
 
-  var at = 1, old_at = 0
-  var differences = List<Difference>(), unchanged_postings = 0, explained = Sum {}
-  for entry in sheet.entries {
-    if entry.event is :later_night and entry.records.is_empty() { continue }
-    old_count = if entry.event is :later_night | :change(_, _) { 0 } else { 1 }
-    lines = lines_at(file, at, entry.records.size)
-    old_line: [u8] = if old_count == 0 {
-      []
-    } else {
-      lines_at(old_files[old_at / per_old_file], 1 + old_at % per_old_file, 1)
-    }
+  var differences = List<Difference>(), unchanged_postings = 0
+  each_pair(sheet, file[line_size..], old_lines[line_size..], pair => match pair.compare() {
+    :same => unchanged_postings += 1
+    :different => differences.push(pair.explain(sheet.rates))
+    :unlisted => {}
+  })
 
-    at += entry.records.size
-    old_at += old_count
-
-    // A change with no record has no line in either file, but is still listed.
-    if old_count > 0 and lines == old_line {
-      unchanged_postings += 1
-      continue
-    }
-
-    old_sum = amounts_in(old_line)
-    explanations = causes(entry, sheet.rates).map(cause => cause.explain(entry, old_sum))
-    if explanations.is_empty() { fail Mismatch.unexplained(entry.reference) }
-    change = total(entry.records).minus(old_sum)
-    explained = explained.plus(change)
-    differences.push(Difference { reference: entry.reference, change, explanations })
-  }
-
+  var explained = Sum {}
+  for difference in differences { explained = explained.plus(difference.change) }
   if old_totals.overall().plus(explained) != totals.overall() { fail Mismatch.unexplained_total }
   Reconciliation { hotel: sheet.hotel, date, totals, old_totals, unchanged_postings, differences }
 }
 
-// A sale may have no record, so a sheet can have more postings than one old file holds. With no
-// postings, there's still one file.
-fn write_old_files(sheet: Sheet, date: Date, per_file: Size) -> List<List<u8>> {
-  postings = sheet.entries.filter_map(old_posting)
-  List.filled_by(max(postings.size.ceil_div(per_file), 1), i => {
-    Legacy.write(sheet.hotel, date, sheet.rates, postings[i * per_file..].first_items(per_file))
-  })
+// An entry with its lines in the new file, and the old writer's line if it has one.
+data Pair { entry: read Entry, lines: [u8], old_line: [u8]? }
+
+// Both writers' details are in the order of the sheet's entries.
+fn each_pair(sheet: Sheet, details: [u8], old_details: [u8], handle: fn(Pair) fails Mismatch) {
+  var unread = Lines { rest: details }, old_unread = Lines { rest: old_details }
+  for entry in sheet.entries {
+    lines = unread.next(entry.records.size)
+    old_line = if is_sent_to_old_writer(entry) { some(old_unread.next(1)) } else { none }
+    handle(Pair { entry, lines, old_line })
+  }
 }
 
-fn total_of_old_files(old_files: [List<u8>]) -> Totals {
-  var totals = Totals { details: 0, room: Sum {}, meal: Sum {}, spa: Sum {} }
-  for old_file in old_files {
-    found = Legacy.read(old_file) catch e {
-      panic("the old reader rejects the old writer: {e.reason}")
-    }
+data Lines { rest: [u8] }
 
-    totals = totals.plus(found)
-  }
+fn Lines.next(edit self, count: Size) -> [u8] {
+  lines = @rest[..count * line_size]
+  @rest = @rest[lines.size..]
+  lines
+}
 
-  totals
+type Comparison = same | different | unlisted
+
+// A change with no record has no line in either file, but is still listed. A later night isn't.
+fn Pair.compare(self) -> Comparison {
+  if @entry.event is :later_night and @lines.is_empty() { return :unlisted }
+  if @old_line is some(old_line) and @lines == old_line { :same } else { :different }
+}
+
+fn Pair.explain(self, rates: Rates) -> Difference {
+  old_sum = if @old_line is some(old_line) { amounts_in(old_line) } else { Sum {} }
+  explanations = causes(@entry, rates).map(cause => cause.explain(@entry, old_sum))
+  if explanations.is_empty() { fail Mismatch.unexplained(@entry.reference) }
+  change = total(@entry.records).minus(old_sum)
+  Difference { reference: @entry.reference, change, explanations }
 }
 
 // The old reader's totals for a file, provided that they're the sheet's.
@@ -132,16 +128,13 @@ fn checked_totals(sheet: Sheet, file: [u8]) -> Totals {
 fn check_unchanged(sheet: Sheet, date: Date, file: [u8]) {
   exported = sheet.file(date) catch _ { panic("the old reader has counted these records") }
   for i in 0..exported.size / line_size {
-    if lines_at(file, i, 1) != lines_at(exported, i, 1) { fail Mismatch.changed_line(i + 1) }
+    if line_at(file, i) != line_at(exported, i) { fail Mismatch.changed_line(i + 1) }
   }
 }
 
-fn lines_at(file: [u8], first: Size, count: Size) -> [u8] {
-  file[first * line_size..(first + count) * line_size]
-}
+fn line_at(file: [u8], index: Size) -> [u8] { file[index * line_size..(index + 1) * line_size] }
 
 fn amounts_in(old_line: [u8]) -> Sum {
-  if old_line.is_empty() { return Sum {} }
   Legacy.read_detail(old_line) catch e {
     panic("the old reader rejects the old writer: {e.reason}")
   }
