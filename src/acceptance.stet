@@ -1,9 +1,10 @@
 // Which nights the audit has to accept. It's proved to refuse all the others.
 import time { Date }
-import ./accounts { Account, is_priced }
+import ./accounts { Account }
 import ./history { Sale, account_after, entries_of, is_due }
 import ./nights { Night }
 import ./postings { Posting }
+import ./stays { is_priced }
 import ./tariff { Tariff }
 
 // A package is `changeable` unless it was sold or changed tonight. Any other live sale is just

@@ -1,12 +1,13 @@
 // An account follows one sale from the night it's posted, as it's exported, changed or canceled.
 import bytes { Bytes }
-import time { Date, date_of_epoch_day, epoch_day }
+import time { Date, epoch_day }
 import ./credits { Heading, credit, gross_under, is_credit, vat_under }
-import ./packages { Package, PackagePrice, Part }
+import ./packages { Package, PackagePrice }
 import ./postings { Change, Item }
 import ./records { Piece, Record, records_for }
+import ./stays { included_parts, is_priced, parts_of }
 import ./tariff { Tariff }
-import ./terms { Amount, Category, Euros, Hotel, Rate, Rates }
+import ./terms { Amount, Euros, Hotel, Rate, Rates }
 
 pub data PriceChange { night: Date, price: PackagePrice }
 
@@ -36,51 +37,11 @@ fn latest_price(item: Item, latest_change: Box<PriceChange>?) -> Amount {
 pub fn Account.price(self) -> Amount { latest_price(@item, @latest_change) }
 
 pub type Refusal =
-  | no_list_price(Category, Date)
-  | past_last_date
   | already_canceled
   | not_a_package
   | sold_tonight
   | changed_tonight
   | price_too_low(lowest: Euros)
-
-// What a package includes on each night of its stay, at that night's list prices.
-pub spec fn included_parts(
-  package: Package,
-  first_night: Date,
-  hotel: Hotel,
-  tariff: Tariff,
-) -> [Part] {
-  range_list(0, package.nights).flat_map(
-    index => Category.all.flat_map(
-      category => included_part(package, first_night, index, category, hotel, tariff)
-    )
-  )
-}
-
-pub spec fn included_part(
-  package: Package,
-  first_night: Date,
-  index: Size,
-  category: Category,
-  hotel: Hotel,
-  tariff: Tariff,
-) -> [Part] {
-  night = date_of_epoch_day(epoch_day(first_night) + index)
-  count = package.count_on(index, category)
-  list_price = tariff.prices.on(hotel, night)?.of(category) else return []
-  if count == 0 { [] } else { [Part { night, category, count, list_price }] }
-}
-
-// Each night of the stay has a date, and a list price for all that it includes.
-pub spec fn is_priced(package: Package, first_night: Date, hotel: Hotel, tariff: Tariff) -> Bool {
-  every index in 0..package.nights {
-    first_night.plus_days(index) is some(night) and every category in Category.all {
-      package.count_on(index, category) == 0
-        or tariff.prices.on(hotel, night)?.of(category) is not none
-    }
-  }
-}
 
 // No piece is negative, and no two have the same night and category.
 pub spec fn are_separate(pieces: [Piece]) -> Bool {
@@ -126,81 +87,6 @@ pub fn Account.open(night: Date, item: Item, hotel: Hotel, tariff: Tariff) -> Ac
   }
 
   Account { sold_on: night, item, pending }
-}
-
-spec fn are_distinct(parts: [Part]) -> Bool {
-  every i, part in parts {
-    every j in 0..i {
-      parts[j].night != part.night or parts[j].category != part.category
-    }
-  }
-}
-
-fn parts_of(package: Package, first_night: Date, hotel: Hotel, tariff: Tariff) -> List<Part> {
-  claim succeeds == is_priced(package, first_night, hotel, tariff)
-  claim if succeeds {
-    result == included_parts(package, first_night, hotel, tariff)
-  }
-
-  claim if succeeds {
-    every part in result {
-      index = epoch_day(part.night) - epoch_day(first_night)
-      0 <= index < package.nights and package.count_on(index, part.category) > 0
-    }
-  }
-
-  claim if succeeds { are_distinct(result) }
-  claim if succeeds {
-    1 <= result.size <= 3 * package.nights and result[0].count > 0
-  }
-
-  claim never panics
-  claim terminates
-
-  var parts = List<Part>()
-  for index in 0..package.nights {
-    invariant are_distinct(parts)
-    invariant index <= parts.size <= 3 * index and every part in parts { part.count > 0 }
-    invariant every part in parts { epoch_day(part.night) < epoch_day(first_night) + index }
-    invariant parts == range_list(0, index).flat_map(
-      done => Category.all.flat_map(
-        category => included_part(package, first_night, done, category, hotel, tariff)
-      )
-    )
-    invariant every done in 0..index {
-      first_night.plus_days(done) is some(date) and every category in Category.all {
-        package.count_on(done, category) == 0
-          or tariff.prices.on(hotel, date)?.of(category) is not none
-      }
-    }
-
-    night = first_night.plus_days(index) else fail Refusal.past_last_date
-    prices = tariff.prices.on(hotel, night)
-    spec earlier = parts
-    for i, category in Category.all {
-      invariant parts
-        == earlier + Category.all[..i].flat_map(
-          done => included_part(package, first_night, index, done, hotel, tariff)
-        )
-      invariant are_distinct(parts)
-      invariant index + min(i, 1) <= parts.size <= 3 * index + i
-        and every part in parts { part.count > 0 }
-      invariant every part in parts {
-        epoch_day(part.night) < epoch_day(night) or part.night == night and Int(part.category) < i
-      }
-
-      invariant every done in Category.all[..i] {
-        package.count_on(index, done) == 0 or prices?.of(done) is not none
-      }
-
-      count = package.count_on(index, category)
-      if count == 0 { continue }
-      list_price = prices?.of(category) else fail Refusal.no_list_price(category, night)
-      parts.push(Part { night, category, count, list_price })
-    }
-  }
-
-  parts
 }
 
 // The records of each piece whose night has come, in order, at the rate for its category.

@@ -1,6 +1,7 @@
 import ./samples { january, mainland, rates_csv }
+import ./stays { Unpriced }
 import ./tariff { read_prices, read_rates }
-import ./terms { Euros, Rate }
+import ./terms { Category, Euros, Rate }
 
 // Rooms cost more from the 9th, and the spa isn't offered.
 fn rising_prices() -> Tariff {
@@ -45,8 +46,8 @@ test "a package's piece of 0.00 gets no record, but a cent with no VAT does" {
 }
 
 test "a package needs a list price for all that it includes" {
-  expect open(Package { ..weekend, price: each(280, 0), spa_visits: 1 }) fails Refusal(refusal)
-    and refusal == :no_list_price(:spa, january(8))
+  expect open(Package { ..weekend, price: each(280, 0), spa_visits: 1 }) fails Unpriced(reason)
+    and reason == :no_list_price(:spa, january(8))
 }
 
 test "a stay can't run past the last date that a file can hold" {
@@ -111,8 +112,8 @@ test "a fee takes its share of a credit, and a cancellation reverses both" {
 
 test "a change that lacks a list price is refused, and leaves the account alone" {
   var account = after_one_night()
-  expect account.change_on(9, :nights_left(Package { ..weekend, spa_visits: 1 })) fails Refusal(
-    refusal
-  ) and refusal == :no_list_price(:spa, january(9))
+  expect account.change_on(9, :nights_left(Package { ..weekend, spa_visits: 1 })) fails Unpriced(
+    reason
+  ) and reason == :no_list_price(:spa, january(9))
   expect account == after_one_night()
 }

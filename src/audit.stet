@@ -10,6 +10,7 @@ import ./history {
 }
 import ./nights { Entry, Night, Sheet }
 import ./postings { Posting }
+import ./stays { Unpriced }
 import ./tariff { Tariff }
 import ./terms { Hotel, Rates, Reference }
 
@@ -20,6 +21,7 @@ pub type Reason =
   | already_sold(Date)
   | never_sold
   | nothing_to_change
+  | stay(Unpriced)
   | account(accounts.Refusal)
 
 pub Refused is Shown {
@@ -29,9 +31,9 @@ pub Refused is Shown {
       :already_sold(night) => "the reference was already used on {night}"
       :never_sold => "there's no such sale to cancel"
       :nothing_to_change => "there's no such sale to change"
+      :stay(:no_list_price(category, night)) => "there's no {category.name} price for {night}"
+      :stay(:past_last_date) => "the stay runs past the year 9999"
       :account(:already_canceled) => "the sale was already canceled"
-      :account(:no_list_price(category, night)) => "there's no {category.name} price for {night}"
-      :account(:past_last_date) => "the stay runs past the year 9999"
       :account(:not_a_package) => "only a package can be changed"
       :account(:sold_tonight) => "a package can't be changed on the night it's sold"
       :account(:changed_tonight) => "the package was already changed tonight"
@@ -161,6 +163,7 @@ pub fn Audit.close(take self, tariff: Tariff) -> Night {
     entry = post(edit @accounts, posting, @date, sheet.rates, tariff) catch e {
       reason: Reason = match e {
         Reason(reason) => reason
+        Unpriced(unpriced) => :stay(unpriced)
         accounts.Refusal(refusal) => :account(refusal)
       }
 
