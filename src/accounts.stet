@@ -97,31 +97,41 @@ pub spec fn records_due(pieces: [Piece], night: Date, rates: Rates) -> [Record] 
 }
 
 // Those of a sale's records that go in the file.
-pub spec fn written(records: [Record], item: Item) -> [Record] {
+pub spec fn without_package_zeros(records: [Record], item: Item) -> [Record] {
   if item is :single(_, _) { records } else { records.filter(record => record.gross != 0) }
 }
 
 pub proof fn leaving_out_changes_no_total(records: [Record], item: Item) {
   claim every heading: Heading {
-    gross_under(written(records, item), heading) == gross_under(records, heading)
-      and vat_under(written(records, item), heading) == vat_under(records, heading)
+    gross_under(without_package_zeros(records, item), heading) == gross_under(records, heading)
+      and vat_under(without_package_zeros(records, item), heading) == vat_under(records, heading)
   }
 }
 
-proof fn piece_is_written_whole_or_not_at_all(piece: Piece, rate: Rate, item: Item) {
-  claim written(records_for(piece, rate), item)
+proof fn piece_is_kept_whole_or_left_out(piece: Piece, rate: Rate, item: Item) {
+  claim without_package_zeros(records_for(piece, rate), item)
     == if piece.gross == 0 and item is :package(_) { [] } else { records_for(piece, rate) }
 }
 
 // Taxes the pieces whose night has come, and returns their records. A package's piece of 0.00 has
 // none. A single charge of 0.00 has one, as it must keep the old writer's bytes.
 pub fn Account.export_due(edit self, night: Date, rates: Rates) -> List<Record> {
-  claim result == written(records_due(old @pending, night, rates), @item)
+  claim result == without_package_zeros(records_due(old @pending, night, rates), @item)
 
-  // No revenue goes out early or at another category's rate.
+  claim @exported == old @exported + result
+  claim @pending == (old @pending).filter(piece => piece.night > night)
+  claim @sold_on == old @sold_on and @item == old @item and @is_canceled == old @is_canceled
+  claim @latest_change == old @latest_change
+
+  // The other claims follow from the first, and are kept on purpose. Each names a harm, which a
+  // slip in both the code and its spec functions would otherwise let through.
+
+  // No revenue goes out early, at another category's rate or after a cancellation.
   claim every record in result {
     record.night <= night and record.rate == rates.of(record.category)
   }
+
+  claim if old @is_canceled { result.is_empty() }
 
   // The controllers get no 0.00 to tick off for a package, and miss no line of the old writer's for
   // a charge.
@@ -131,19 +141,13 @@ pub fn Account.export_due(edit self, night: Date, rates: Rates) -> List<Record> 
 
   claim if @item is :single(_, _) { result == records_due(old @pending, night, rates) }
 
-  claim @exported == old @exported + result
-  claim @pending == (old @pending).filter(piece => piece.night > night)
-  claim @sold_on == old @sold_on and @item == old @item and @is_canceled == old @is_canceled
-  claim @latest_change == old @latest_change
-  claim if old @is_canceled { result.is_empty() }
-
   var records = List<Record>(), later = List<Piece>()
   for i, piece in @pending {
     invariant records.sum(record => record.gross) + later.sum(each => each.gross)
       == @pending[..i].sum(each => each.gross)
-    invariant records == written(records_due(@pending[..i], night, rates), @item)
+    invariant records == without_package_zeros(records_due(@pending[..i], night, rates), @item)
 
-    proof piece_is_written_whole_or_not_at_all(piece, rates.of(piece.category), @item)
+    proof piece_is_kept_whole_or_left_out(piece, rates.of(piece.category), @item)
     if piece.night > night {
       later.push(piece)
     } else if piece.gross != 0 or @item is :single(_, _) {
@@ -158,7 +162,7 @@ pub fn Account.export_due(edit self, night: Date, rates: Rates) -> List<Record> 
 
 // The records are those of the pieces that are due, and the other pieces are left waiting.
 // Earlier versions left out no record, and the proofs about a journal cover their nights too.
-pub spec fn exports(
+pub spec fn sends_out_due_pieces(
   item: Item,
   pieces: [Piece],
   records: [Record],
@@ -167,7 +171,7 @@ pub spec fn exports(
   rates: Rates,
 ) -> Bool {
   due = records_due(pieces, night, rates)
-  (records == written(due, item) or records == due)
+  (records == without_package_zeros(due, item) or records == due)
     and waiting == pieces.filter(piece => piece.night > night)
 }
 
@@ -193,7 +197,7 @@ pub spec fn settles(
         hotel,
         tariff,
       ) returns opened
-      and exports(opened.item, opened.pending, records, waiting, night, rates)
+      and sends_out_due_pieces(opened.item, opened.pending, records, waiting, night, rates)
     :no_nights_left(_) if balance > 0 => balance <= 999_999_999.99
       and records == records_due([Piece { night, category: :room, gross: balance }], night, rates)
       and waiting.is_empty()
@@ -255,7 +259,7 @@ pub fn Account.change(
     }
     :no_nights_left(_) if balance > 0 => {
       pieces = [Piece { night, category: :room, gross: balance }]
-      proof piece_is_written_whole_or_not_at_all(pieces[0], rates.room, @item)
+      proof piece_is_kept_whole_or_left_out(pieces[0], rates.room, @item)
     }
     :no_nights_left(_) if balance < 0 => refunds = credit(@exported, -balance)
     :no_nights_left(_) => {}
@@ -271,21 +275,24 @@ pub spec fn reversal_of(records: [Record]) -> [Record] {
   records.map(record => Record { ..record, gross: -record.gross, vat: -record.vat })
 }
 
+// What a reversal is, field by field. This checks `reversal_of`, which is written as the code is.
+pub proof fn reversal_negates_only_amounts(records: [Record]) {
+  spec reversal = reversal_of(records)
+  claim reversal.size == records.size and every i, first in records {
+    reversal[i].gross == -first.gross
+      and reversal[i].vat == -first.vat
+      and reversal[i].night == first.night
+      and reversal[i].category == first.category
+      and reversal[i].rate == first.rate
+  }
+}
+
 // Returns the records that reverse the sale. It's given no rates or prices, as it must use none.
 pub fn Account.cancel(edit self) -> List<Record> {
   claim fails == old @is_canceled
   claim @is_canceled and @exported == old @exported
   claim @sold_on == old @sold_on and @item == old @item and @latest_change == old @latest_change
   claim if succeeds { result == reversal_of(@exported) }
-  claim if succeeds {
-    result.size == @exported.size and every i, first in @exported {
-      result[i].gross == -first.gross
-        and result[i].vat == -first.vat
-        and result[i].night == first.night
-        and result[i].category == first.category
-        and result[i].rate == first.rate
-    }
-  }
 
   // A canceled sale leaves no revenue and no VAT in the books.
   claim if succeeds { (@exported + result).sum(record => record.gross) == 0 }

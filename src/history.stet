@@ -1,7 +1,7 @@
 // What the journal's nights say about one sale. The audit is proved against this, which looks at
 // every entry and forgets nothing.
 import time { Date }
-import ./accounts { Account, exports, reversal_of, settles }
+import ./accounts { Account, sends_out_due_pieces, reversal_of, settles }
 import ./nights { Entry, Night, Sheet }
 import ./postings { Posting }
 import ./records { Piece, Record }
@@ -66,12 +66,16 @@ pub spec fn follows(
       and entry.account.latest_change is none
       and entry.account.exported == entry.records
       and Account.open(date, entry.account.item, hotel, tariff) returns opened
-      and exports(opened.item, opened.pending, entry.records, entry.account.pending, date, rates)
+      and sends_out_due_pieces(
+        opened.item, opened.pending, entry.records, entry.account.pending, date, rates,
+      )
     (:later_night, some(account)) => is_same_sale(account, entry.account)
       and is_due(account, date)
       and entry.account.latest_change == account.latest_change
       and entry.account.exported == account.exported + entry.records
-      and exports(account.item, account.pending, entry.records, entry.account.pending, date, rates)
+      and sends_out_due_pieces(
+        account.item, account.pending, entry.records, entry.account.pending, date, rates,
+      )
     (:cancellation, some(account)) => is_same_sale(account, entry.account)
       and not account.is_canceled
       and entry.account.latest_change == account.latest_change

@@ -1,7 +1,8 @@
 // What remains of a sale on each date, category and rate, after any changes. It has only proofs.
 import time { Date }
 import ./accounts {
-  Account, are_separate, exports, leaving_out_changes_no_total, records_due, reversal_of, settles,
+  Account, are_separate, sends_out_due_pieces, leaving_out_changes_no_total, records_due,
+  reversal_of, settles,
 }
 import ./credits { Heading, gross_under, heading_of, is_credit, vat_under }
 import ./history {
@@ -166,7 +167,7 @@ proof fn sale_is_sound(
 ) {
   require is_taxed_right(exported), every record in exported { record.night < night }
   require Account.open(night, :package(package), hotel, tariff) returns opened
-    and exports(opened.item, opened.pending, records, waiting, night, rates)
+    and sends_out_due_pieces(opened.item, opened.pending, records, waiting, night, rates)
   claim is_sound(exported + records, waiting, night)
 
   pieces = Account.open(night, :package(package), hotel, tariff).pending
@@ -187,7 +188,8 @@ proof fn export_is_sound(
   date: Date,
   rates: Rates,
 ) {
-  require is_sound(exported, pieces, date), exports(item, pieces, records, waiting, date, rates)
+  require is_sound(exported, pieces, date),
+    sends_out_due_pieces(item, pieces, records, waiting, date, rates)
   claim is_sound(exported + records, waiting, date)
 
   due_pieces_are_taxed_right(exported, pieces, date, rates)
