@@ -91,26 +91,20 @@ fn export(date: Date, options: Export) -> Text {
   }
 
   postings = read_table(options.postings, text => read_postings(text, date))
-  folder = options.books.path()
+  existing = open_existing_books(date, options)
 
-  // The rates and prices are read before a new folder is made, so a slip in them doesn't leave one.
-  first_tariff: Tariff? = if options.first_night and not io.exists(folder) {
-    read_tariff(options)
-  } else {
-    none
-  }
+  // Only a new night needs the rates and prices. They're read before a new folder is made, so a
+  // slip in them doesn't leave one.
+  was_exported = existing is some(opened) and opened.has(date)
+  tariff: Tariff? = if was_exported { none } else { read_tariff(options) }
+  books = existing else Books.open_for_first_night(options.books.path(), date)
 
-  books = if options.first_night {
-    Books.open_for_first_night(folder, date)
-  } else {
-    Books.open_started(folder)
-  }
-
+  // This is asked again, since another run may have started the books in the meantime.
   is_repeat = books.has(date)
   night = if is_repeat {
     exported_night(books, date, postings)
   } else {
-    new_night(books, date, postings, first_tariff else read_tariff(options))
+    new_night(books, date, postings, tariff else panic("it's read for any night that isn't there"))
   }
 
   batch = Batch(night)
@@ -120,6 +114,13 @@ fn export(date: Date, options: Export) -> Text {
   }
 
   batch.report
+}
+
+// It's none if --first-night asks for new books, and their folder has yet to be made.
+fn open_existing_books(date: Date, options: Export) -> Books? {
+  folder = options.books.path()
+  if not options.first_night { return Books.open_started(folder) }
+  if io.exists(folder) { Books.open_for_first_night(folder, date) } else { none }
 }
 
 fn exported_night(books: Books, date: Date, postings: [Posting]) -> Night {
@@ -177,18 +178,18 @@ fn reconcile(date: Date, options: Reconcile) -> Text {
 fn read_tariff(options: Export) -> Tariff {
   rates = read_table(options.rates, read_rates)
   prices = read_table(options.prices, read_prices)
+  Tariff(rates, prices) catch unmatched {
+    gaps = [
+      missing_rows(options.rates, unmatched.without_rates),
+      missing_rows(options.prices, unmatched.without_prices),
+    ]
 
-  // A mistyped code would pass for another hotel's, and leave the real one with its old row.
-  var gaps = List<Text>()
-  for (file, missing) in [
-    (options.rates.text(), prices.hotels_not_in(rates)),
-    (options.prices.text(), rates.hotels_not_in(prices)),
-  ] {
-    if not missing.is_empty() { gaps.push("{file}: there's no row for {missing.join(", ")}") }
+    fail Refusal { message: gaps.filter_map(gap => gap).join("; ") }
   }
+}
 
-  if not gaps.is_empty() { fail Refusal { message: gaps.join("; ") } }
-  Tariff { rates, prices }
+fn missing_rows(file: cli.File, hotels: [Hotel]) -> Text? {
+  if hotels.is_empty() { none } else { "{file.text()}: there's no row for {hotels.join(", ")}" }
 }
 
 fn read_table<T: Owned>(file: cli.File, read: fn(Str) -> T fails rows.BadInput) -> T {

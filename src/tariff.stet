@@ -25,6 +25,24 @@ pub type Schedule<T> { periods: Map<Hotel, List<Period<T>>> = Map() }
 
 pub data Tariff { rates: Schedule<Rates>, prices: Schedule<Prices> }
 
+// The hotels that are in only one of the rates and the prices.
+pub data Unmatched { without_rates: List<Hotel>, without_prices: List<Hotel> }
+
+// Both have to name the same hotels, since a mistyped code would otherwise pass for another
+// hotel's, and leave the real one with its old row.
+pub fn Tariff.new(take rates: Schedule<Rates>, take prices: Schedule<Prices>) -> Tariff {
+  claim if succeeds {
+    every hotel: Hotel {
+      result.rates.hotels().has(hotel) == result.prices.hotels().has(hotel)
+    }
+  }
+
+  without_rates = prices.hotels_not_in(rates)
+  without_prices = rates.hotels_not_in(prices)
+  if without_rates.is_empty() and without_prices.is_empty() { return Tariff { rates, prices } }
+  fail Unmatched { without_rates, without_prices }
+}
+
 pub fn Schedule.add(edit self, hotel: Hotel, start: Date, take value: T) {
   edit periods = @periods.get_or_insert(hotel, [])
   if periods.any(period => period.start == start) {
@@ -56,7 +74,7 @@ pub fn Schedule.hotels(self) -> List<Hotel> {
 }
 
 // The hotels that have a row here, of any date, and none in `other`.
-pub fn Schedule.hotels_not_in<T, U>(self, other: Schedule<U>) -> List<Hotel> {
+fn Schedule.hotels_not_in<T, U>(self, other: Schedule<U>) -> List<Hotel> {
   claim every hotel: Hotel {
     result.has(hotel) == (@hotels().has(hotel) and not other.hotels().has(hotel))
   }
