@@ -49,7 +49,8 @@ README.md explains the words that are used here.
 - A change with no nights left needs no list prices. One with nights left whose price is too low is
   refused with the lowest price allowed.
 - A credit is shared among fees too, and a piece that took several records is one piece. The refunds are
-  in the order that the pieces went out, and a share of 0.00 gets no record.
+  in the order that the pieces went out, and a share of 0.00 gets no record. Each record's VAT is
+  whatever leaves its piece with the VAT on its remaining gross.
 
 ### The files and the report
 - The layout in legacy/ is the controllers' layout.
@@ -72,6 +73,7 @@ README.md explains the words that are used here.
   Every such hotel is then named, with the file that lacks it.
 - The loss of the journal's latest page is only noticed while that night's folder or the file `latest` is
   still there.
+- Of several swapped pages, a new night's refusal names the earliest.
 - A stray's name ends in `.rev`, in any mix of capitals. So `lis1.rev`, a hidden file or a folder can be
   one, but not what an interrupted export left behind. `reconcile` doesn't look inside subfolders, and
   `export` ignores strays.
